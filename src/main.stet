@@ -1,0 +1,28 @@
+// The command, and the only module that reads or writes anything.
+import cli
+import io
+import system
+import ./outline
+
+// Reads a meeting's notes, and counts the bones of their fishbone diagram.
+data Options { notes: cli.FileOrDash? }
+
+Options is cli.Cli { notes as "NOTES" }
+
+fn report_error(exit_code: u8, message: Str) -> u8 {
+  io.report(exit_code, "fishbone: {system.unquoted_line(message)}")
+}
+
+fn main() -> u8 {
+  options = cli.read<Options>("fishbone") catch e { return cli.report(e) }
+  input = io.reader_or_stdin(options.notes?.path()).read_all() catch e {
+    return report_error(2, "{e}")
+  }
+
+  entries = outline.parse(input) catch bad {
+    return report_error(1, "line {bad.number}: {bad.mistake.advice}")
+  }
+
+  Console.print("{entries.size} bones")
+  0
+}

@@ -1,0 +1,28 @@
+// These tests run the real main on a simulated machine.
+import server/scenarios { CommandResult, run_command }
+
+const notes = "Late\nPeople\n  Leave [Ana]\n    Freeze [Ana, Bo]\nTools\n  Freeze [Bo]\n"
+
+fn with_tool(scene: fn()) {
+  scenarios.run(main, autostart: false, files: [("notes", notes)], scene)
+}
+
+test "notes come from a file or from standard input" with scenarios {
+  with_tool(() => {
+    expect run_command("notes") == CommandResult { stdout: "6 bones\n" }
+    expect run_command("", input: notes) == run_command("notes")
+    expect run_command("-", input: notes) == run_command("notes")
+  })
+}
+
+test "a mistake in the notes exits with 1, and a missing file with 2" with scenarios {
+  with_tool(() => {
+    expect run_command("", input: "Late\nPeople [Ana]") == CommandResult {
+      exit_code: 1,
+      stderr: "fishbone: line 2: votes go on causes, not on the problem or a heading\n",
+    }
+
+    expect run_command("x")
+      == CommandResult { exit_code: 2, stderr: "fishbone: \"x\": no such file or folder\n" }
+  })
+}

@@ -1,0 +1,129 @@
+// Reads a meeting's notes: the problem on the first line, and then headings and causes, each
+// indented under what it explains.
+import unicode
+
+// One bone of the fish: the problem at depth 0, a heading at depth 1, or a cause in one place.
+pub data Entry {
+  text: Text,
+  key: Text,  // Equal for texts that name the same thing.
+  depth: Int,
+  heading: Int,             // The position of the heading that it's under, or is.
+  voters: List<Text> = [],  // The keys of the names beside it, which may repeat.
+  // The positions of the entries that explain it, all later than its own.
+  children: List<Int> = [],
+}
+
+pub table Mistake | advice: Str {
+  not_utf8        | "the text isn't UTF-8"
+  control_char    | "the line has a control character"
+  no_problem      | "expected the problem on the first line"
+  no_text         | "expected some words"
+  bad_indent      | "the indentation matches no line above it (check for a mix of tabs and spaces)"
+  bad_brackets    | "square brackets hold the voters, once, at the end of the line, as in [Ana, Bo]"
+  empty_voter     | "a voter's name is missing beside a comma"
+  numeric_voter   | "list the voters by name, as in [Ana, Bo], so that each can be counted once"
+  misplaced_votes | "votes go on causes, not on the problem or a heading"
+}
+
+pub data BadLine { number: Int, mistake: Mistake }
+
+data Line { indent: Text, text: Text, voters: List<Text> }
+
+// An entry that later lines may still be indented under.
+data OpenEntry { indent: Text, position: Int }
+
+type Reader {
+  entries: List<Entry> = [],
+  open: List<OpenEntry> = [],                // From a heading down to the latest line.
+  positions: Map<(Int, Text), Int> = Map(),  // By the parent's position and the key.
+}
+
+// Returns the entries in the order that they're first written, so the problem is at position 0.
+pub fn parse(input: [u8]) -> List<Entry> {
+  var reader = Reader {}, number = 0
+  for bytes in (input.strip_prefix("\u{feff}") else input).split('\n') {
+    number += 1
+    reader.read(bytes) catch mistake { fail BadLine { number, mistake } }
+  }
+
+  if reader.entries.is_empty() { fail BadLine { number: 1, mistake: :no_problem } }
+
+  reader.entries
+}
+
+fn Reader.read(edit self, bytes: [u8]) {
+  source = bytes.utf8() else fail Mistake.not_utf8
+  line = parse_line(source) else return
+  if @entries.is_empty() {
+    if not line.voters.is_empty() { fail Mistake.misplaced_votes }
+    @entries.push(Entry { text: line.text, key: unicode.name_key(line.text), depth: 0, heading: 0 })
+    return
+  }
+
+  parent = @parent_at(line.indent)
+  if parent == 0 and not line.voters.is_empty() { fail Mistake.misplaced_votes }
+
+  position = @find_or_add(parent, line.text)
+  @entries[position].voters.extend(line.voters)
+  @open.push(OpenEntry { indent: line.indent, position })
+}
+
+// Closes the entries that a line with this indentation isn't under, and returns the one it
+// explains.
+fn Reader.parent_at(edit self, indent: Str) -> Int {
+  latest = @open.last() else return 0
+  if indent.size > latest.indent.size and indent.starts_with(latest.indent) {
+    return latest.position
+  }
+
+  sibling = @open.find_where(entry => entry.indent == indent) else fail Mistake.bad_indent
+  @open.truncate(sibling)
+  @open.last()?.position else 0
+}
+
+// A meeting often goes back to an earlier heading or cause, and then adds to the same bone.
+fn Reader.find_or_add(edit self, parent: Int, text: Str) -> Int {
+  key = unicode.name_key(text)
+  if @positions.get((parent, key)) is some(known) { return known }
+
+  position = @entries.size
+  heading = if parent == 0 { position } else { @entries[parent].heading }
+  @entries.push(Entry { text, key, depth: @entries[parent].depth + 1, heading })
+  @entries[parent].children.push(position)
+  @positions[(parent, key)] = position
+  position
+}
+
+// Returns none for a blank line or a comment.
+fn parse_line(source: Str) -> Line? {
+  (indent, _) = unicode.split_prefix_where(source, c => c.is_space())
+  content = unicode.trim(source)
+  if content.is_empty() or content.starts_with("//") { return none }
+  if content.char_list().any(c => unicode.category(c) is :control and c != '\t') {
+    fail Mistake.control_char
+  }
+
+  (before, bracketed) = content.cut('[')
+  if before.contains("]") { fail Mistake.bad_brackets }
+
+  words = unicode.words(before)
+  has_bullet = words.first() is some("-" | "*" | "•")
+  text = words[Int(has_bullet)..].join(" ")
+  if text.is_empty() { fail Mistake.no_text }
+
+  Line { indent, text, voters: if bracketed is some(list) { parse_voters(list) } else { [] } }
+}
+
+// Reads what follows the opening bracket.
+fn parse_voters(bracketed: Str) -> List<Text> {
+  list = bracketed.strip_suffix("]") else fail Mistake.bad_brackets
+  if list.contains("[") or list.contains("]") { fail Mistake.bad_brackets }
+  if unicode.trim(list).is_empty() { return [] }
+
+  list.split(',').map(written => {
+    name = unicode.words(written).join(" ")
+    if name.is_empty() { fail Mistake.empty_voter }
+    if name.to_int() is not none { fail Mistake.numeric_voter }
+    unicode.name_key(name)
+  })
+}

@@ -1,0 +1,53 @@
+// Writes the tree on one line, as in "Late(People(Leave) Tools)".
+fn shape(notes: Str) -> Text { shape_at(parse(notes), 0) }
+
+fn shape_at(entries: [Entry], position: Int) -> Text {
+  entry = entries[position]
+  if entry.children.is_empty() { return entry.text }
+  inner = entry.children.map(child => shape_at(entries, child)).join(" ")
+  "{entry.text}({inner})"
+}
+
+test shape {
+  "Late"                                      => "Late"
+  "Late\nA\n  b\n    c\n  d\nE"               => "Late(A(b(c) d) E)"
+  "Late\n  A\n     b\n  E\n   f\n"            => "Late(A(b) E(f))"
+  "\u{feff}Late\r\n\r\nA\r\n\tb\r\n\t\tc\r\n" => "Late(A(b(c)))"
+  "// 7 May\nLate\n- A\n// aside\n  * b \t c" => "Late(A(b c))"
+  "Late\nA\n  -5 staff\n  # of desks"         => "Late(A(-5 staff # of desks))"
+  "Late\nA\n b\n  c\nE\n b\na\n B\n  d\n f"   => "Late(A(b(c d) f) E(b))"
+}
+
+test "an entry knows its depth, its heading and its voters" {
+  entries = parse("Late\nA\n b []\nC\n d\n  E  f [Ana,  bo  Li ]\n  e F [ANA]")
+  expect entries.map(entry => entry.depth) == [0, 1, 2, 1, 2, 3]
+  expect entries.map(entry => entry.heading) == [0, 1, 1, 3, 3, 3]
+  expect entries[2].voters.is_empty()
+  expect entries[5].key == "e f" and entries[5].voters == ["ana", "bo li", "ana"]
+}
+
+fn refusal(notes: [u8]) -> (Int, Mistake)? {
+  _ = parse(notes) catch bad { return (bad.number, bad.mistake) }
+  none
+}
+
+test refusal {
+  ""                       => (1, :no_problem)
+  "\n// nothing\n"         => (1, :no_problem)
+  [65, 10, 255]            => (2, :not_utf8)
+  "Late\nA\u{1b}[0m"       => (2, :control_char)
+  "Late\rA\r b"            => (1, :control_char)
+  "Late\nA\n  [Ana]"       => (3, :no_text)
+  "Late\nA\n  -"           => (3, :no_text)
+  "Late\nA\n    b\n  c"    => (4, :bad_indent)
+  "Late\nA\n\tb\n    c"    => (4, :bad_indent)
+  "Late\n  A\nB"           => (3, :bad_indent)
+  "Late\nA\n b [Ana"       => (3, :bad_brackets)
+  "Late\nA\n b Ana]"       => (3, :bad_brackets)
+  "Late\nA\n b [Ana] c"    => (3, :bad_brackets)
+  "Late\nA\n b [Ana] [Bo]" => (3, :bad_brackets)
+  "Late\nA\n b [Ana,,Bo]"  => (3, :empty_voter)
+  "Late\nA\n b [5]"        => (3, :numeric_voter)
+  "Late [Ana]"             => (1, :misplaced_votes)
+  "Late\nA [Ana]"          => (2, :misplaced_votes)
+}
