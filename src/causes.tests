@@ -1,0 +1,40 @@
+fn causes_in(notes: Str) -> Map<Text, Cause> { gather(outline.parse(notes)) }
+
+test "a cause in several places has one number, however it's capitalized or spaced" {
+  causes = causes_in("Late\nPeople\n Café shut\n  Freeze\nTools\n Scanner\n CAFE\u{301}   shut")
+  expect causes.values().map(cause => "{cause.number} {cause.text} x{cause.places}")
+    == ["1 Café shut x2", "2 Freeze x1", "3 Scanner x1"]
+}
+
+test "the problem and the headings aren't causes, even if a cause has the same words" {
+  causes = causes_in("Late\nPeople\n Late\nTools\n People")
+  expect causes.values().map(cause => (cause.number, cause.places)) == [(1, 1), (2, 1)]
+}
+
+fn votes_for_x(notes: Str) -> Int { causes_in(notes)["x"].votes() }
+
+test votes_for_x {
+  "Late\nA\n x"                            => 0
+  "Late\nA\n x [Ana, Bo]\nB\n x"           => 2
+  "Late\nA\n x [Ana, Bo]\nB\n x [Ana, Bo]" => 2
+  "Late\nA\n x [Ana, Bo]\nB\n x [bo, Cy]"  => 3
+  "Late\nA\n x [Ana, ANA]\n x [Ana]"       => 1
+  "Late\nA\n x [Ana]\n  y [Bo, Cy]"        => 1
+}
+
+// Says whether x recurs, and whether it's a shared root.
+fn marks_of_x(notes: Str) -> (Bool, Bool) {
+  x = causes_in(notes)["x"]
+  (x.recurs(), x.is_shared_root())
+}
+
+test marks_of_x {
+  "Late\nA\n x"                    => (false, false)
+  "Late\nA\n x\nB\n y\n  x"        => (true, true)
+  "Late\nA\n x\n y\n  x"           => (true, false)
+  "Late\nA\n x\nB\na\n y\n  x"     => (true, false)
+  "Late\nA\n x\nB\n x\nC\n x\n  y" => (true, false)
+  "Late\nA\n x\n  y\nB\n x\nC\n x" => (true, false)
+  "Late\nA\n y\n  x\nB\n y"        => (false, false)
+  "Late\nA\n x\n  y\n   x\nB\n x"  => (true, false)
+}
