@@ -3,8 +3,9 @@ import cli
 import io
 import system
 import ./outline
+import ./picture
 
-// Reads a meeting's notes, and counts the bones of their fishbone diagram.
+// Reads a meeting's notes, and prints their fishbone diagram as SVG.
 data Options { notes: cli.FileOrDash? }
 
 Options is cli.Cli { notes as "NOTES" }
@@ -23,6 +24,8 @@ fn main() -> u8 {
     return report_error(1, "line {bad.number}: {bad.mistake.advice}")
   }
 
-  Console.print("{entries.size} bones")
+  svg = picture.draw(entries)
+  io.with_stdout(add => add(svg)) catch e { return report_error(3, "{e}") }
+
   0
 }

@@ -9,7 +9,7 @@ fn with_tool(scene: fn()) {
 
 test "notes come from a file or from standard input" with scenarios {
   with_tool(() => {
-    expect run_command("notes") == CommandResult { stdout: "6 bones\n" }
+    expect run_command("notes") == CommandResult { stdout: picture.draw(outline.parse(notes)) }
     expect run_command("", input: notes) == run_command("notes")
     expect run_command("-", input: notes) == run_command("notes")
   })

@@ -20,7 +20,7 @@ expect_text() {
 
 printf 'a\nb\n' > in
 expect_exit 0 "$PROGRAM" in
-expect_text out '2 bones'
+expect_text out '</svg>'
 
 expect_exit 2 "$PROGRAM" missing
 expect_text err 'no such file or folder'

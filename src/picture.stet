@@ -1,0 +1,90 @@
+// Puts the whole SVG together.
+import markup
+import ./anatomy { Head }
+import ./canvas { Point, ink }
+import ./cards { Card }
+import ./causes
+import ./layout
+import ./outline { Entry }
+import ./packing { Piece }
+
+const margin = 36
+
+data Bounds { left: Int, right: Int, top: Int, bottom: Int }
+
+pub fn draw(entries: [Entry]) -> Text {
+  by_key = causes.gather(entries)
+  entry_cards: List<Card?> = entries.map(entry => match entry.depth {
+    0 => none
+    1 => cards.for_heading(entry.text)
+    else => cards.for_cause(entry.text, entry.depth, by_key[entry.key])
+  })
+
+  pieces = layout.lay_out(entries, entry_cards.map(card => card?.extent() else anatomy.tail_extent))
+  head = Head(entries[0].text)
+
+  // Cards go on top, to hide the ends of the lines.
+  var lines: Html = "", labels: Html = ""
+  for piece in pieces {
+    if piece.role is :line(_) {
+      lines.add(draw_line(piece, entries[piece.bone].depth))
+    } else if entry_cards[piece.bone] is some(card) {
+      labels.add(card.draw(piece.bone, piece.area))
+    } else {
+      labels.add(anatomy.draw_tail(piece.area))
+    }
+  }
+
+  document(entries[0].text, bounds_of(pieces, head), "{lines}{labels}{head.draw()}")
+}
+
+fn draw_line(piece: Piece, depth: Int) -> Html {
+  from = canvas.on_page(piece.area.x0, piece.area.y0)
+  to = canvas.on_page(piece.area.x1, piece.area.y1)
+  thickness = match depth {
+    0 => 10.0
+    1 => 6.0
+    2 => 3.5
+    3 => 2.5
+    else => 1.75
+  }
+
+  """
+    <line id="bone-{piece.bone}" x1="{from.x}" y1="{from.y}" x2="{to.x}" y2="{to.y}" stroke="{ink}" stroke-width="{thickness}"/>
+
+    """
+}
+
+fn bounds_of(pieces: [Piece], head: Head) -> Bounds {
+  var bounds = Bounds {
+    left: 0,
+    right: head.length,
+    top: -head.half_height,
+    bottom: head.half_height,
+  }
+
+  for corner in pieces.flat_map(piece => canvas.corners(piece.area)) {
+    bounds.left = min(bounds.left, pixel(corner.x))
+    bounds.top = min(bounds.top, pixel(corner.y))
+    bounds.bottom = max(bounds.bottom, pixel(corner.y))
+  }
+
+  bounds
+}
+
+fn pixel(position: F64) -> Int {
+  position.floor().to_int() else panic("a position came from an Int")
+}
+
+fn document(title: Str, bounds: Bounds, body: Html) -> Text {
+  (x, y) = (bounds.left - margin, bounds.top - margin)
+  (width, height) = (bounds.right + margin - x, bounds.bottom + margin - y)
+  svg: Html = """
+    <svg xmlns="http://www.w3.org/2000/svg" width="{width}" height="{height}" viewBox="{x} {y} {width} {height}" font-family="Helvetica, Arial, 'Liberation Sans', sans-serif" stroke-linecap="round" stroke-linejoin="round">
+    <title>{title}</title>
+    <rect x="{x}" y="{y}" width="{width}" height="{height}" fill="#f1f7fa"/>
+    {body}</svg>
+
+    """
+  svg.xml()
+}
