@@ -1,3 +1,5 @@
+import ./samples { Meeting, notes_of }
+
 fn svg_of(notes: Str) -> Text { draw(outline.parse(notes)) }
 
 // Returns what's between `opening` and `closing`, each time that they appear.
@@ -28,4 +30,120 @@ test "the notes can't add markup" {
   svg = svg_of("</title><x>\n<x>\n R&D <x>")
   expect not svg.contains("<x>")
   expect words_in(group(svg, "card-2")) == "1 R&amp;D &lt;x&gt;"
+}
+
+// The tests below read the shapes back out of the SVG, and measure them as a viewer would draw
+// them.
+
+// A line or a polygon, with half of its stroke's width.
+data Figure { points: List<Point>, radius: F64 }
+
+fn numbers_in(markup: Str, attribute: Str) -> List<F64> {
+  value = all_between(markup, " {attribute}=\"", "\"").first() else return []
+  value.replace(",", " ").words().map(word => word.to_float() else panic("not a number: {word}"))
+}
+
+fn number_in(markup: Str, attribute: Str) -> F64 { numbers_in(markup, attribute)[0] }
+
+fn line_figure(svg: Str, bone: Int) -> Figure {
+  [line] = all_between(svg, "<line id=\"bone-{bone}\"", "/>") else panic("expected one line")
+  ends = [1, 2].map(end => Point { x: number_in(line, "x{end}"), y: number_in(line, "y{end}") })
+  Figure { points: ends, radius: number_in(line, "stroke-width") / 2.0 }
+}
+
+fn card_figure(svg: Str, bone: Int) -> Figure {
+  polygon = all_between(group(svg, "card-{bone}"), "<polygon", "/>")[0]
+  Figure {
+    points: numbers_in(polygon, "points").chunks(2).map(pair => Point { x: pair[0], y: pair[1] }),
+    radius: (numbers_in(polygon, "stroke-width").first() else 1.0) / 2.0,
+  }
+}
+
+fn Figure.edges(self) -> List<(Point, Point)> {
+  List.filled_by(@points.size, i => (@points[i], @points[(i + 1) % @points.size]))
+}
+
+fn turn(a: Point, b: Point, p: Point) -> F64 {
+  (b.x - a.x) * (p.y - a.y) - (b.y - a.y) * (p.x - a.x)
+}
+
+fn Figure.contains(self, p: Point) -> Bool {
+  @edges().count(((a, b)) => (a.y > p.y) != (b.y > p.y) and (turn(a, b, p) > 0.0) == (b.y > a.y))
+      % 2
+    == 1
+}
+
+fn distance_to_edge(p: Point, a: Point, b: Point) -> F64 {
+  (dx, dy) = (b.x - a.x, b.y - a.y)
+  along = (((p.x - a.x) * dx + (p.y - a.y) * dy) / (dx * dx + dy * dy)).clamp(0.0, 1.0)
+  (a.x + along * dx - p.x).hypot(a.y + along * dy - p.y)
+}
+
+// Says whether less than two pixels of background show between them.
+fn touches(first: Figure, second: Figure) -> Bool {
+  near = first.radius + second.radius + 2.0
+  if first.contains(second.points[0]) or second.contains(first.points[0]) { return true }
+  first.edges().any(((a, b)) => second.edges().any(((c, d)) => {
+    crosses = turn(a, b, c) * turn(a, b, d) < 0.0 and turn(c, d, a) * turn(c, d, b) < 0.0
+    crosses or distance_to_edge(a, c, d) < near or distance_to_edge(c, a, b) < near
+  }))
+}
+
+fn expect_only_family_touches(notes: Str) {
+  entries = outline.parse(notes)
+  svg = svg_of(notes)
+  lines = List.filled_by(entries.size, bone => line_figure(svg, bone))
+  outlines = List.filled_by(entries.size, bone => card_figure(svg, bone))
+  for a, entry in entries {
+    [from, to] = lines[a].points else panic("a line has two ends")
+    if entry.depth % 2 == 0 {
+      expect from.y == to.y and from.x != to.x
+    } else {
+      expect (to.y - from.y).abs() == 2.0 * (to.x - from.x).abs() and from.y != to.y
+    }
+
+    expect touches(lines[a], outlines[a])
+    for b in 0..a {
+      expect touches(lines[a], lines[b]) == entries[b].children.has(a)
+      expect not touches(outlines[a], outlines[b])
+      expect not touches(outlines[a], lines[b]) and not touches(lines[a], outlines[b])
+    }
+  }
+}
+
+fn expect_everything_in_its_place(notes: Str) {
+  svg = svg_of(notes)
+  [left, top, width, height] = numbers_in(svg, "viewBox") else panic("a viewBox has four numbers")
+  for bone in 0..outline.parse(notes).size {
+    card = card_figure(svg, bone)
+    for p in card.points + line_figure(svg, bone).points {
+      expect left < p.x < left + width and top < p.y < top + height
+
+      // The head is to the right of this wedge.
+      expect bone == 0 or p.x + p.y.abs() / 2.0 <= -10.0
+    }
+
+    for text in all_between(group(svg, "card-{bone}"), "<text", "</text>") {
+      (x, y, size) = (number_in(text, "x"), number_in(text, "y"), number_in(text, "font-size"))
+      for end in [x, x + number_in(text, "textLength")] {
+        expect card.contains(Point { x: end, y: y - 0.8 * size })
+        expect card.contains(Point { x: end, y: y + 0.25 * size })
+      }
+    }
+  }
+}
+
+const visas: [u8] = embed "../examples/visas.txt"
+
+test "the example's bones touch only their own family, and its words are inside their cards" {
+  expect_only_family_touches(visas.utf8_lossy())
+  expect_everything_in_its_place(visas.utf8_lossy())
+}
+
+test "as drawn, a bone touches only its parent and its children" (meeting: Meeting) {
+  expect_only_family_touches(notes_of(meeting))
+}
+
+test "words stay in their cards, and cards stay on the page and off the head" (meeting: Meeting) {
+  expect_everything_in_its_place(notes_of(meeting))
 }
