@@ -4,11 +4,15 @@ import io
 import system
 import ./outline
 import ./picture
+import ./ranking { Top }
 
 // Reads a meeting's notes, and prints their fishbone diagram as SVG.
-data Options { notes: cli.FileOrDash? }
+data Options {
+  notes: cli.FileOrDash?,
+  top: Top = 3,  // highlight the N causes with the most votes, and any that tie with them
+}
 
-Options is cli.Cli { notes as "NOTES" }
+Options is cli.Cli { notes as "NOTES", top as "--top N" }
 
 fn report_error(exit_code: u8, message: Str) -> u8 {
   io.report(exit_code, "fishbone: {system.unquoted_line(message)}")
@@ -24,7 +28,7 @@ fn main() -> u8 {
     return report_error(1, "line {bad.number}: {bad.mistake.advice}")
   }
 
-  svg = picture.draw(entries)
+  svg = picture.draw(entries, options.top)
   io.with_stdout(add => add(svg)) catch e { return report_error(3, "{e}") }
 
   0

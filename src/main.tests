@@ -9,7 +9,7 @@ fn with_tool(scene: fn()) {
 
 test "notes come from a file or from standard input" with scenarios {
   with_tool(() => {
-    expect run_command("notes") == CommandResult { stdout: picture.draw(outline.parse(notes)) }
+    expect run_command("notes") == CommandResult { stdout: picture.draw(outline.parse(notes), 3) }
     expect run_command("", input: notes) == run_command("notes")
     expect run_command("-", input: notes) == run_command("notes")
   })
@@ -24,5 +24,13 @@ test "a mistake in the notes exits with 1, and a missing file with 2" with scena
 
     expect run_command("x")
       == CommandResult { exit_code: 2, stderr: "fishbone: \"x\": no such file or folder\n" }
+  })
+}
+
+test "--top sets how many causes are highlighted" with scenarios {
+  with_tool(() => {
+    golds = [0, 1, 2].map(top => run_command("notes --top {top}").stdout.count("#ffd866"))
+    expect golds == [0, 2, 3]
+    expect run_command("notes --top -1").exit_code == 2
   })
 }

@@ -5,19 +5,25 @@ import ./canvas { Point, ink }
 import ./cards { Card }
 import ./causes
 import ./layout
+import ./marks
 import ./outline { Entry }
 import ./packing { Piece }
+import ./ranking { Top }
 
 const margin = 36
 
 data Bounds { left: Int, right: Int, top: Int, bottom: Int }
 
-pub fn draw(entries: [Entry]) -> Text {
+pub fn draw(entries: [Entry], top: Top) -> Text {
   by_key = causes.gather(entries)
+  all_marks = marks.assign(by_key.values(), top)
   entry_cards: List<Card?> = entries.map(entry => match entry.depth {
     0 => none
     1 => cards.for_heading(entry.text)
-    else => cards.for_cause(entry.text, entry.depth, by_key[entry.key])
+    else => {
+      cause = by_key[entry.key]
+      cards.for_cause(entry.text, entry.depth, cause, all_marks[cause.number - 1])
+    }
   })
 
   pieces = layout.lay_out(entries, entry_cards.map(card => card?.extent() else anatomy.tail_extent))

@@ -1,6 +1,6 @@
 import ./samples { Meeting, notes_of }
 
-fn svg_of(notes: Str) -> Text { draw(outline.parse(notes)) }
+fn svg_of(notes: Str) -> Text { draw(outline.parse(notes), 3) }
 
 // Returns what's between `opening` and `closing`, each time that they appear.
 fn all_between(text: Str, opening: Str, closing: Str) -> List<Text> {
@@ -19,6 +19,22 @@ test "a cause shows the same number and the same votes in each place" {
   expect words_in(group(svg, "head")) == "Late"
   expect [1, 2, 3, 4, 5].map(bone => words_in(group(svg, "card-{bone}")))
     == ["People", "1 Leave", "2 Freeze 3", "Tools", "2 FREEZE 3"]
+}
+
+// Describes a card by how it's drawn.
+fn look_of(card: Str) -> Text {
+  var looks = List<Text>()
+  if card.contains("#ffd866") { looks.push("gold") }
+  if card.contains("5 4") { looks.push("dashed") }
+  if card.contains("<path") { looks.push("diamond") }
+  looks.join(" ")
+}
+
+test "a cause is highlighted in every place, and a tie at the cutoff highlights both" {
+  notes = "Late\nA\n x [Ana]\n y [Ana, Bo]\n  z\nB\n x [Bo]\n w [Cy]\n  z\n  y"
+  svg = draw(outline.parse(notes), 1)
+  expect [2, 3, 4, 6, 7, 8, 9].map(bone => look_of(group(svg, "card-{bone}")))
+    == ["gold diamond", "gold dashed", "diamond", "gold diamond", "", "diamond", "gold dashed"]
 }
 
 test "a problem with no headings is still a fish" {

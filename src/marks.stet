@@ -1,0 +1,73 @@
+// How a cause is highlighted. Support is shown by the fill and recurrence by the border and the
+// badge, so a cause can show both, and they can be told apart without color.
+import markup
+import ./canvas { Point, ink, paper }
+import ./causes { Cause }
+import ./lettering { Font }
+import ./ranking { Top }
+
+pub const figure_font = Font { size: 11, is_bold: true }
+const best_fill = "#ffd866"
+const repeated_color = "#46708f"
+
+// Each shared root takes the next color, so that its places are easy to match by eye.
+const root_colors: List<Text> = ["#c2185b", "#00796b", "#6a3fb5", "#1565c0", "#4b7a12", "#a33b00"]
+
+pub type Recurrence = once | repeated | shared_root(color: Text)
+
+pub data Marks { is_best: Bool = false, recurrence: Recurrence = :once }
+
+// Returns the marks of each cause, in the same order.
+pub fn assign(all: [Cause], top: Top) -> List<Marks> {
+  best = ranking.highlights(all.map(cause => cause.votes()), top)
+  var marks = List<Marks>(), roots = 0
+  for index, cause in all {
+    var recurrence: Recurrence = if cause.recurs() { :repeated } else { :once }
+    if cause.is_shared_root() {
+      recurrence = :shared_root(root_colors[roots % root_colors.size])
+      roots += 1
+    }
+
+    marks.push(Marks { is_best: best[index], recurrence })
+  }
+
+  marks
+}
+
+pub fn Marks.draw_shape(self, corners: [Point]) -> Html {
+  fill = if @is_best { best_fill } else { paper }
+  (stroke, thickness, dashes) = match @recurrence {
+    :once => (if @is_best { "#b98900" } else { "#9db4c6" }, 1, "none")
+    :repeated => (repeated_color, 2, "5 4")
+    :shared_root(color) => (color[..], 3, "none")
+  }
+
+  """
+    <polygon points="{canvas.point_list(corners)}" fill="{fill}" stroke="{stroke}" stroke-width="{thickness}" stroke-dasharray="{dashes}"/>
+
+    """
+}
+
+pub fn Marks.badge_width(self, number: Int) -> Int {
+  digits = figure_font.line("{number}").width
+  if @recurrence is :shared_root(_) { max(digits + 14, 24) } else { max(digits + 6, 20) }
+}
+
+// A shared root's number is in a diamond. `left` is the middle of the badge's left edge.
+pub fn Marks.draw_badge(self, number: Int, left: Point) -> Html {
+  width = F64(@badge_width(number))
+  (x, y) = (left.x + width / 2.0, left.y)
+  (fill, color) = match @recurrence {
+    :once => (if @is_best { "#fff3cc" } else { "#e2ebf2" }, ink)
+    :repeated => (repeated_color, paper)
+    :shared_root(color) => (color[..], paper)
+  }
+
+  shape: Html = if @recurrence is :shared_root(_) {
+    "<path d=\"M{left.x},{y} l12,-12 h{width - 24.0} l12,12 l-12,12 h{24.0 - width}Z\" fill=\"{fill}\"/>"
+  } else {
+    "<rect x=\"{left.x}\" y=\"{y - 10.0}\" width=\"{width}\" height=\"20\" rx=\"10\" fill=\"{fill}\"/>"
+  }
+
+  "{shape}\n{canvas.centered_text(figure_font.line("{number}"), figure_font, Point { x, y }, color)}"
+}
