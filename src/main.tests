@@ -29,7 +29,11 @@ test "a mistake in the notes exits with 1, and a missing file with 2" with scena
 
 test "--top sets how many causes are highlighted" with scenarios {
   with_tool(() => {
-    golds = [0, 1, 2].map(top => run_command("notes --top {top}").stdout.count("#ffd866"))
+    golds = [0, 1, 2].map(top => {
+      (fish, _) = run_command("notes --top {top}").stdout.cut_text("id=\"key\"")
+      fish.count("#ffd866")
+    })
+
     expect golds == [0, 2, 3]
     expect run_command("notes --top -1").exit_code == 2
   })

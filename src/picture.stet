@@ -1,9 +1,10 @@
 // Puts the whole SVG together.
 import markup
 import ./anatomy { Head }
-import ./canvas { Point, ink }
+import ./canvas { Point, ink, paper }
 import ./cards { Card }
 import ./causes
+import ./key
 import ./layout
 import ./marks
 import ./outline { Entry }
@@ -16,7 +17,8 @@ data Bounds { left: Int, right: Int, top: Int, bottom: Int }
 
 pub fn draw(entries: [Entry], top: Top) -> Text {
   by_key = causes.gather(entries)
-  all_marks = marks.assign(by_key.values(), top)
+  all = by_key.values()
+  all_marks = marks.assign(all, top)
   entry_cards: List<Card?> = entries.map(entry => match entry.depth {
     0 => none
     1 => cards.for_heading(entry.text)
@@ -41,7 +43,25 @@ pub fn draw(entries: [Entry], top: Top) -> Text {
     }
   }
 
-  document(entries[0].text, bounds_of(pieces, head), "{lines}{labels}{head.draw()}")
+  var body: Html = "{lines}{labels}{head.draw()}", bounds = bounds_of(pieces, head)
+  add_key(key.draw(entries, all, all_marks), edit body, edit bounds)
+  document(entries[0].text, bounds, body)
+}
+
+// Centers the key on a panel below the fish, and widens the page if the key needs that.
+fn add_key(legend: key.Key, edit body: Html, edit bounds: Bounds) {
+  if legend.width == 0 { return }
+
+  (left, top) = ((bounds.left + bounds.right - legend.width) / 2, bounds.bottom + margin + 20)
+  body.add("""
+    <g id="key" transform="translate({left} {top})">
+    <rect x="-20" y="-20" width="{legend.width + 20}" height="{legend.height + 40}" rx="12" fill="{paper}" stroke="#d3e0ea"/>
+    {legend.html}</g>
+
+    """)
+  bounds.left = min(bounds.left, left - 20)
+  bounds.right = max(bounds.right, left + legend.width)
+  bounds.bottom = top + legend.height + 20
 }
 
 fn draw_line(piece: Piece, depth: Int) -> Html {

@@ -37,6 +37,19 @@ test "a cause is highlighted in every place, and a tie at the cutoff highlights 
     == ["gold diamond", "gold dashed", "diamond", "gold diamond", "", "diamond", "gold dashed"]
 }
 
+test "the key lists the highlighted causes, with the most votes first" {
+  svg = svg_of("Late\nA\n x [Ana]\n y [Ana, Bo]\n  z\nB\n x\n w\n  y")
+  expect words_in(group(svg, "key"))
+    == "Best supported 2 y 2 votes 1 x 1 vote "
+      + "Root causes under several headings 1 x Under A · B "
+      + "Other causes that recur 2 y 2 places, under A · B"
+}
+
+test "the key leaves out what isn't in the picture" {
+  expect words_in(group(svg_of("Late\nA\n x [Ana]"), "key")) == "Best supported 1 x 1 vote"
+  expect not svg_of("Late\nA\n x").contains("id=\"key\"")
+}
+
 test "a problem with no headings is still a fish" {
   svg = svg_of("Late")
   expect svg.count("<line ") == 1 and svg.contains("id=\"head\"") and svg.contains("id=\"card-0\"")

@@ -1,0 +1,90 @@
+// The key below the fish, which explains each highlight and lists the causes that have it.
+import markup
+import ./canvas { Point, ink }
+import ./causes { Cause }
+import ./lettering { Font }
+import ./marks { Marks }
+import ./outline { Entry }
+
+const column_width = 400
+const text_width = 320
+const title_font = Font { size: 16, is_bold: true }
+const cause_font = Font { size: 14 }
+const detail_font = Font { size: 12 }
+
+data Row { cause: Cause, marks: Marks, detail: Text }
+
+data Column { title: Text, sample: Marks, rows: List<Row> }
+
+// It's drawn with its top left corner at the origin.
+pub data Key { html: Html, width: Int, height: Int }
+
+// `all_marks` has an item for each cause in `all`. A highlight that no cause has is left out.
+pub fn draw(entries: [Entry], all: [Cause], all_marks: [Marks]) -> Key {
+  var key = Key { html: "", width: 0, height: 0 }
+  for column in columns(entries, all, all_marks) {
+    if column.rows.is_empty() { continue }
+
+    (html, height) = column.draw(F64(key.width))
+    key.html.add(html)
+    key.width += column_width
+    key.height = max(key.height, height)
+  }
+
+  key
+}
+
+fn columns(entries: [Entry], all: [Cause], all_marks: [Marks]) -> List<Column> {
+  var best = List<Row>(), roots = List<Row>(), repeats = List<Row>()
+  for cause in all.sorted_by(cause => -cause.votes()) {
+    row = Row { cause, marks: all_marks[cause.number - 1], detail: "" }
+    headings = cause.headings.keys().sorted().map(heading => entries[heading].text).join(" · ")
+    if row.marks.is_best {
+      best.push(Row { ..row, detail: cause.votes().with_noun("vote", "votes") })
+    }
+
+    match row.marks.recurrence {
+      :once => {}
+      :repeated => repeats.push(Row { ..row, detail: "{cause.places} places, under {headings}" })
+      :shared_root(_) => roots.push(Row { ..row, detail: "Under {headings}" })
+    }
+  }
+
+  [
+    Column { title: "Best supported", sample: Marks { is_best: true }, rows: best },
+    Column {
+      title: "Root causes under several headings",
+      sample: Marks { recurrence: :shared_root(ink) },
+      rows: roots,
+    },
+    Column {
+      title: "Other causes that recur",
+      sample: Marks { recurrence: :repeated },
+      rows: repeats,
+    },
+  ]
+}
+
+// Returns its height too.
+fn Column.draw(self, left: F64) -> (Html, Int) {
+  sample = [(0.0, 0.0), (28.0, 0.0), (38.0, 20.0), (10.0, 20.0)]
+  var html = @sample.draw_shape(sample.map(((x, y)) => Point { x: left + x, y })), bottom = 24
+  html.add(canvas.text(title_font.line(@title), title_font, Point { x: left + 52.0, y: 10.0 }, ink))
+  for row in @rows {
+    top = bottom + 12
+    badge_left = left + 20.0 - F64(row.marks.badge_width(row.cause.number)) / 2.0
+    html.add(row.marks.draw_badge(row.cause.number, Point { x: badge_left, y: F64(top + 14) }))
+    bottom = top
+    for (font, text, color) in [
+      (cause_font, row.cause.text, ink),
+      (detail_font, row.detail, "#4c657c"),
+    ] {
+      words = font.wrap(text, text_width)
+      start = Point { x: left + 52.0, y: F64(bottom) + F64(words.height()) / 2.0 }
+      html.add(canvas.paragraph(words, start, 0.0, color))
+      bottom += words.height()
+    }
+  }
+
+  (html, bottom)
+}
