@@ -36,6 +36,6 @@ fn stalk(entry: Entry) -> Size {
   match entry.depth {
     0 => 130
     1 => if entry.children.is_empty() { 70 } else { 30 }
-    else => if entry.children.is_empty() { 26 } else { 14 }
+    else => if entry.children.is_empty() { 28 } else { 16 }
   }
 }

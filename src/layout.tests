@@ -32,10 +32,10 @@ test "every bone has its card, and touches only its parent and its children" (
       == (entry.depth % 2 == 1, entry.depth % 2 == 0)
     expect distance(lines[a], cards[a]) == 0
     for b in 0..a {
-      expect distance(cards[a], cards[b]) >= 10
-      expect distance(cards[a], lines[b]) >= 10 and distance(lines[a], cards[b]) >= 10
+      expect distance(cards[a], cards[b]) >= 16
+      expect distance(cards[a], lines[b]) >= 16 and distance(lines[a], cards[b]) >= 16
       between = distance(lines[a], lines[b])
-      expect if entries[b].children.has(a) { between == 0 } else { between >= 10 }
+      expect if entries[b].children.has(a) { between == 0 } else { between >= 16 }
     }
   }
 }

@@ -5,10 +5,10 @@
 // y turns a child's frame into its parent's, which is why level and slanted bones alternate.
 
 // The least room between pieces that mustn't touch. It has to cover the strokes that draw them.
-pub const gap = 10
+pub const gap = 16
 
 // The least distance between two joints on one bone, even if their bones are on opposite sides.
-pub const stride = 26
+pub const stride = 32
 
 pub data Area { x0: Int, x1: Int, y0: Int, y1: Int }
 
