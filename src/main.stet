@@ -6,16 +6,26 @@ import ./outline
 import ./picture
 import ./ranking { Top }
 
-// Reads a meeting's notes, and prints their fishbone diagram as SVG.
+// Draws a meeting's notes as a fishbone diagram, in SVG.
+//
+// The first line of NOTES is the problem. Headings follow, with each cause indented under what it
+// explains, and its voters in brackets, as in "Hiring freeze [Ana, Bo]".
 data Options {
-  notes: cli.FileOrDash?,
-  top: Top = 3,  // highlight the N causes with the most votes, and any that tie with them
+  notes: cli.FileOrDash?,  // read standard input if it's left out
+  out: cli.FileOrDash?,    // save the picture here instead of printing it
+  top: Top = 3,            // highlight the N causes with the most votes, and any that tie with them
 }
 
-Options is cli.Cli { notes as "NOTES", top as "--top N" }
+Options is cli.Cli { notes as "NOTES", out as "-o --out FILE", top as "--top N" }
 
 fn report_error(exit_code: u8, message: Str) -> u8 {
   io.report(exit_code, "fishbone: {system.unquoted_line(message)}")
+}
+
+fn would_replace_notes(options: Options) -> Bool {
+  notes = options.notes?.path() else return false
+  out = options.out?.path() else return false
+  io.is_same_file(notes, out)
 }
 
 fn main() -> u8 {
@@ -24,12 +34,15 @@ fn main() -> u8 {
     return report_error(2, "{e}")
   }
 
+  is_clash = would_replace_notes(options) catch e { return report_error(3, "{e}") }
+  if is_clash { return report_error(2, "--out would replace the notes") }
+
   entries = outline.parse(input) catch bad {
     return report_error(1, "line {bad.number}: {bad.mistake.advice}")
   }
 
   svg = picture.draw(entries, options.top)
-  io.with_stdout(add => add(svg)) catch e { return report_error(3, "{e}") }
+  io.save_or_print(options.out?.path(), add => add(svg)) catch e { return report_error(3, "{e}") }
 
   0
 }

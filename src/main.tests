@@ -1,5 +1,5 @@
 // These tests run the real main on a simulated machine.
-import server/scenarios { CommandResult, run_command }
+import server/scenarios { CommandResult, read_file, run_command, write_file }
 
 const notes = "Late\nPeople\n  Leave [Ana]\n    Freeze [Ana, Bo]\nTools\n  Freeze [Bo]\n"
 
@@ -36,5 +36,25 @@ test "--top sets how many causes are highlighted" with scenarios {
 
     expect golds == [0, 2, 3]
     expect run_command("notes --top -1").exit_code == 2
+  })
+}
+
+test "--out saves what would have been printed" with scenarios {
+  with_tool(() => {
+    expect run_command("notes --out fish.svg") == CommandResult {}
+    expect read_file("fish.svg") == run_command("notes").stdout
+    expect run_command("notes -o nowhere/fish.svg").exit_code == 3
+  })
+}
+
+test "neither the notes nor an earlier picture are lost to a mistake" with scenarios {
+  with_tool(() => {
+    expect run_command("notes -o ./notes")
+      == CommandResult { exit_code: 2, stderr: "fishbone: --out would replace the notes\n" }
+    expect read_file("notes") == notes
+
+    write_file("fish.svg", "earlier")
+    expect run_command("-o fish.svg", input: "Late [Ana]").exit_code == 1
+    expect read_file("fish.svg") == "earlier"
   })
 }

@@ -18,9 +18,22 @@ expect_text() {
   grep -qF -- "$2" "$1" || { echo "expected '$2' in $1, but got: $(cat "$1")"; exit 1; }
 }
 
-printf 'a\nb\n' > in
-expect_exit 0 "$PROGRAM" in
-expect_text out '</svg>'
+printf 'Late\nPeople\n  Freeze [Ana]\nTools\n  Freeze [Ana, Bo]\n' > notes
+expect_exit 0 "$PROGRAM" notes
+expect_text out '>2 votes<'
+expect_text out '>Root causes under several headings<'
+mv out printed
+
+expect_exit 0 "$PROGRAM" --out saved.svg < notes
+cmp printed saved.svg
+
+ln -s notes link
+expect_exit 2 "$PROGRAM" notes --out link
+expect_text notes Late
+
+printf 'Late\nPeople\n  Freeze [3]\n' > tally
+expect_exit 1 "$PROGRAM" tally
+expect_text err 'line 3: list the voters by name'
 
 expect_exit 2 "$PROGRAM" missing
 expect_text err 'no such file or folder'
