@@ -56,7 +56,7 @@ fn Reader.read(edit self, bytes: [u8]) {
   line = parse_line(source) else return
   if @entries.is_empty() {
     if not line.voters.is_empty() { fail Mistake.misplaced_votes }
-    @entries.push(Entry { text: line.text, key: unicode.name_key(line.text), depth: 0, heading: 0 })
+    @entries.push(Entry { text: line.text, key: key_of(line.text), depth: 0, heading: 0 })
     return
   }
 
@@ -83,7 +83,7 @@ fn Reader.parent_at(edit self, indent: Str) -> Int {
 
 // A meeting often goes back to an earlier heading or cause, and then adds to the same bone.
 fn Reader.find_or_add(edit self, parent: Int, text: Str) -> Int {
-  key = unicode.name_key(text)
+  key = key_of(text)
   if @positions.get((parent, key)) is some(known) { return known }
 
   position = @entries.size
@@ -109,7 +109,7 @@ fn parse_line(source: Str) -> Line? {
   words = unicode.words(before)
   has_bullet = words.first() is some("-" | "*" | "•")
   text = words[Int(has_bullet)..].join(" ")
-  if text.is_empty() { fail Mistake.no_text }
+  if key_of(text).is_empty() { fail Mistake.no_text }
 
   Line { indent, text, voters: if bracketed is some(list) { parse_voters(list) } else { [] } }
 }
@@ -121,9 +121,20 @@ fn parse_voters(bracketed: Str) -> List<Text> {
   if unicode.trim(list).is_empty() { return [] }
 
   list.split(',').map(written => {
-    name = unicode.words(written).join(" ")
+    name = key_of(written)
     if name.is_empty() { fail Mistake.empty_voter }
     if name.to_int() is not none { fail Mistake.numeric_voter }
-    unicode.name_key(name)
+    name
   })
+}
+
+// Pasted text brings invisible characters and curly apostrophes, which would otherwise split one
+// cause into two that look the same.
+fn key_of(text: Str) -> Text {
+  var visible = ""
+  for c in text.chars {
+    if not unicode.is_default_ignorable(c) { visible.push_char(c) }
+  }
+
+  unicode.name_key(unicode.words(visible.replace("’", "'")).join(" "))
 }

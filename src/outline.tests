@@ -26,6 +26,12 @@ test "an entry knows its depth, its heading and its voters" {
   expect entries[5].key == "e f" and entries[5].voters == ["ana", "bo li", "ana"]
 }
 
+test "invisible characters and the style of an apostrophe don't make a new cause or voter" {
+  entries =
+    parse("Late\nA\n Consul's diary [O'Neil]\n Consul’s \u{200b} dia\u{ad}ry [\u{200e}O’Neil]")
+  expect entries.size == 3 and entries[2].voters == ["o'neil", "o'neil"]
+}
+
 fn refusal(notes: [u8]) -> (Int, Mistake)? {
   _ = parse(notes) catch bad { return (bad.number, bad.mistake) }
   none
@@ -38,6 +44,7 @@ test refusal {
   "Late\nA\u{1b}[0m"       => (2, :control_char)
   "Late\rA\r b"            => (1, :control_char)
   "Late\nA\n  [Ana]"       => (3, :no_text)
+  "Late\nA\n  \u{200b}"    => (3, :no_text)
   "Late\nA\n  -"           => (3, :no_text)
   "Late\nA\n    b\n  c"    => (4, :bad_indent)
   "Late\nA\n\tb\n    c"    => (4, :bad_indent)
