@@ -12,6 +12,8 @@ pub fn is_slanted(depth: Int) -> Bool { depth % 2 == 1 }
 
 // Each piece names its bone by the position of its entry. `extents` has one item for each entry.
 pub fn lay_out(entries: [Entry], extents: [Extent]) -> List<Piece> {
+  claim packing.only_family_touches(result)
+
   grow(entries, extents, 0).outline(0)
 }
 

@@ -23,19 +23,59 @@ pub type Side = above | below
 pub type Branch {
   pub readonly bone: Int,
   pub readonly length: Int = 0,
-  pieces: List<Piece> = [],  // All but its own line, which is still growing.
+  pub readonly pieces: List<Piece> = [],  // All but its own line, which is still growing.
+}
+  claim @length >= 0
+  claim only_family_touches(@pieces)
+
+  // Everything is clear of the parent's line, and all but what this bone holds is clear of its own.
+  claim every piece in @pieces { piece.area.x0 >= gap }
+  claim every piece in @pieces {
+    holder(piece) == @bone or piece.area.y0 >= gap or piece.area.y1 <= -gap
+  }
+
+// The bone whose line this piece hangs on.
+pub spec fn holder(piece: Piece) -> Int {
+  match piece.role {
+    :line(parent) => parent
+    :card => piece.bone
+  }
+}
+
+pub spec fn hangs_on(piece: Piece, other: Piece) -> Bool {
+  other.role is :line(_) and holder(piece) == other.bone
+}
+
+pub spec fn are_apart(a: Area, b: Area) -> Bool {
+  a.x1 + 16 <= b.x0 or b.x1 + 16 <= a.x0 or a.y1 + 16 <= b.y0 or b.y1 + 16 <= a.y0
+}
+
+// A line may touch its own card, its parent's line and its children's lines. All else is apart.
+pub spec fn only_family_touches(pieces: [Piece]) -> Bool {
+  every a in pieces {
+    every b in pieces {
+      a == b or hangs_on(a, b) or hangs_on(b, a) or are_apart(a.area, b.area)
+    }
+  }
 }
 
 pub fn Branch.new(bone: Int) -> Branch { Branch { bone } }
 
 // Returns all of its pieces, in its own frame.
 pub fn Branch.outline(self, parent: Int) -> List<Piece> {
+  claim only_family_touches(result)
+
   area = Area { x0: 0, x1: @length, y0: 0, y1: 0 }
   @pieces + [Piece { bone: @bone, role: :line(parent), area }]
 }
 
 // Returns all of its pieces as they'd lie in its parent's frame, if it were joined at the origin.
 pub fn Branch.turned(self, parent: Int, side: Side) -> List<Piece> {
+  claim only_family_touches(result)
+  claim every piece in result {
+    holder(piece) == parent or piece.area.y0 >= gap or piece.area.y1 <= -gap
+  }
+
   @outline(parent).map(piece => Piece { ..piece, area: piece.area.turned(side) })
 }
 
@@ -59,6 +99,8 @@ pub fn Branch.finish(edit self, stalk: Size, along: Size, half_across: Size) {
 
 // Returns the least shift that keeps these pieces clear of the bone's base, and so of its parent.
 pub fn first_joint(moving: [Piece]) -> Int {
+  claim every piece in moving { piece.area.x0 + result >= gap }
+
   var joint = 0
   for piece in moving { joint = max(joint, gap - piece.area.x0) }
   joint
@@ -67,6 +109,15 @@ pub fn first_joint(moving: [Piece]) -> Int {
 // Returns the least shift, from `start` up, that leaves each moving piece beyond every placed piece
 // that's in its path. Pieces are compared one by one, so outlines can nest into each other.
 pub fn slide(placed: [Piece], moving: [Piece], start: Int) -> Int {
+  claim result >= start
+  claim every mover in moving {
+    every obstacle in placed {
+      if obstacle.area.is_in_path_of(mover.area) {
+        obstacle.area.x1 + gap <= mover.area.x0 + result
+      }
+    }
+  }
+
   var shift = start
   for mover in moving {
     for obstacle in placed {
