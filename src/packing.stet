@@ -27,6 +27,9 @@ pub type Branch {
 }
   claim @length >= 0
   claim only_family_touches(@pieces)
+  claim every piece in @pieces {
+    is_held(piece, @pieces) or (holder(piece) == @bone and meets_line(piece.area, @length))
+  }
 
   // Everything is clear of the parent's line, and all but what this bone holds is clear of its own.
   claim every piece in @pieces { piece.area.x0 >= gap }
@@ -50,6 +53,22 @@ pub spec fn are_apart(a: Area, b: Area) -> Bool {
   a.x1 + 16 <= b.x0 or b.x1 + 16 <= a.x0 or a.y1 + 16 <= b.y0 or b.y1 + 16 <= a.y0
 }
 
+pub spec fn meet(a: Area, b: Area) -> Bool {
+  a.x0 <= b.x1 and b.x0 <= a.x1 and a.y0 <= b.y1 and b.y0 <= a.y1
+}
+
+spec fn meets_line(area: Area, length: Int) -> Bool {
+  area.x0 <= length and 0 <= area.x1 and area.y0 <= 0 <= area.y1
+}
+
+pub spec fn is_held(piece: Piece, pieces: [Piece]) -> Bool {
+  any other in pieces { hangs_on(piece, other) and meet(piece.area, other.area) }
+}
+
+pub spec fn has_piece(pieces: [Piece], bone: Int, role: Role) -> Bool {
+  any piece in pieces { piece.bone == bone and piece.role == role }
+}
+
 // A line may touch its own card, its parent's line and its children's lines. All else is apart.
 pub spec fn only_family_touches(pieces: [Piece]) -> Bool {
   every a in pieces {
@@ -64,6 +83,7 @@ pub fn Branch.new(bone: Int) -> Branch { Branch { bone } }
 // Returns all of its pieces, in its own frame.
 pub fn Branch.outline(self, parent: Int) -> List<Piece> {
   claim only_family_touches(result)
+  claim every piece in result[..result.size - 1] { is_held(piece, result) }
 
   area = Area { x0: 0, x1: @length, y0: 0, y1: 0 }
   @pieces + [Piece { bone: @bone, role: :line(parent), area }]
@@ -81,6 +101,15 @@ pub fn Branch.turned(self, parent: Int, side: Side) -> List<Piece> {
 
 // Slides a finished branch in from the tip of this bone, as far as it will go.
 pub fn Branch.attach(edit self, child: Branch, side: Side) {
+  claim @bone == old @bone
+  claim every piece in old @pieces + child.pieces { has_piece(@pieces, piece.bone, piece.role) }
+  claim has_piece(@pieces, child.bone, :line(@bone))
+  claim every piece in @pieces {
+    has_piece(old @pieces, piece.bone, piece.role)
+      or has_piece(child.pieces, piece.bone, piece.role)
+      or (piece.bone == child.bone and piece.role == :line(@bone))
+  }
+
   moving = child.turned(@bone, side)
   joint = slide(@pieces, moving, max(@length + stride, first_joint(moving)))
   @pieces.append(moving.map(piece => Piece { ..piece, area: piece.area.shifted(joint) }))
