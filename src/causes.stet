@@ -16,10 +16,95 @@ pub fn Cause.recurs(self) -> Bool { @places > 1 }
 
 pub fn Cause.is_shared_root(self) -> Bool { @is_root and @headings.size > 1 }
 
+spec fn lists(entry: Entry, key: Text) -> Bool { entry.depth >= 2 and entry.key == key }
+
+spec fn is_never_explained(entries: [Entry], key: Text) -> Bool {
+  every entry in entries {
+    if lists(entry, key) { entry.children.size == 0 }
+  }
+}
+
+spec fn is_under_several_headings(entries: [Entry], key: Text) -> Bool {
+  any a in entries {
+    any b in entries { lists(a, key) and lists(b, key) and a.heading != b.heading }
+  }
+}
+
+spec fn sums_up(cause: Cause, key: Text, entries: [Entry]) -> Bool {
+  cause.places == entries.count(entry => lists(entry, key))
+    and cause.is_root == is_never_explained(entries, key)
+    and (every heading: Int {
+      cause.headings.has(heading)
+        == any entry in entries { lists(entry, key) and entry.heading == heading }
+    })
+    and (every voter: Text {
+      cause.voters.has(voter)
+        == any entry in entries { lists(entry, key) and entry.voters.has(voter) }
+    })
+}
+
+proof fn several_members(members: Set<Int>) {
+  claim (members.size > 1) == any a in members.keys() {
+    any b in members.keys() { a != b }
+  }
+
+  if members.size > 1 { prove members.keys()[0] != members.keys()[1] }
+}
+
+proof fn several_headings(cause: Cause, key: Text, entries: [Entry]) {
+  require sums_up(cause, key, entries)
+  claim (cause.headings.size > 1) == is_under_several_headings(entries, key)
+
+  several_members(cause.headings)
+  prove every entry in entries {
+    if lists(entry, key) { cause.headings.has(entry.heading) }
+  }
+
+  prove every entry in entries {
+    if lists(entry, key) { cause.headings.keys().has(entry.heading) }
+  }
+}
+
 // Returns the causes by their keys, numbered from 1 in the order that they're first listed.
 pub fn gather(entries: [Entry]) -> Map<Text, Cause> {
+  claim every key: Text {
+    result.has(key) == any entry in entries { lists(entry, key) }
+  }
+
+  claim every key, cause in result {
+    every other_key, other in result { (cause.number == other.number) == (key == other_key) }
+  }
+
+  // Its votes are the size of this set, so nobody is missed and nobody is counted twice.
+  claim every key, cause in result {
+    cause.votes() == cause.voters.size and every voter: Text {
+      cause.voters.has(voter)
+        == any entry in entries { lists(entry, key) and entry.voters.has(voter) }
+    }
+  }
+
+  claim every key, cause in result {
+    cause.recurs() == (entries.count(entry => lists(entry, key)) >= 2)
+  }
+
+  claim every key, cause in result {
+    cause.is_shared_root()
+      == (is_never_explained(entries, key) and is_under_several_headings(entries, key))
+  }
+
   var causes = Map<Text, Cause>()
-  for entry in entries {
+  for at, entry in entries {
+    invariant every key: Text {
+      causes.has(key) == any seen in entries[..at] { lists(seen, key) }
+    }
+
+    invariant every key, cause in causes {
+      1 <= cause.number <= causes.size
+        and every other_key, other in causes { key == other_key or cause.number != other.number }
+    }
+
+    invariant every key, cause in causes { sums_up(cause, key, entries[..at]) }
+
     if entry.depth < 2 { continue }
 
     number = causes.size + 1
@@ -28,6 +113,12 @@ pub fn gather(entries: [Entry]) -> Map<Text, Cause> {
     cause.headings.add(entry.heading)
     cause.places += 1
     if not entry.children.is_empty() { cause.is_root = false }
+  }
+
+  prove every key, cause in causes {
+    (cause.headings.size > 1) == is_under_several_headings(entries, key)
+  } by {
+    several_headings(cause, key, entries)
   }
 
   causes
