@@ -93,6 +93,10 @@ pub fn Branch.outline(self, parent: Int) -> List<Piece> {
 pub fn Branch.turned(self, parent: Int, side: Side) -> List<Piece> {
   claim only_family_touches(result)
   claim every piece in result {
+    is_held(piece, result) or (holder(piece) == parent and meets_line(piece.area, 0))
+  }
+
+  claim every piece in result {
     holder(piece) == parent or piece.area.y0 >= gap or piece.area.y1 <= -gap
   }
 
@@ -112,7 +116,12 @@ pub fn Branch.attach(edit self, child: Branch, side: Side) {
 
   moving = child.turned(@bone, side)
   joint = slide(@pieces, moving, max(@length + stride, first_joint(moving)))
-  @pieces.append(moving.map(piece => Piece { ..piece, area: piece.area.shifted(joint) }))
+  joined = moving.map(piece => Piece { ..piece, area: piece.area.shifted(joint) })
+  prove every piece in joined {
+    is_held(piece, joined) or (holder(piece) == @bone and meets_line(piece.area, joint))
+  }
+
+  @pieces.append(joined)
   @length = joint
 }
 
@@ -141,7 +150,7 @@ pub fn slide(placed: [Piece], moving: [Piece], start: Int) -> Int {
   claim result >= start
   claim every mover in moving {
     every obstacle in placed {
-      if obstacle.area.is_in_path_of(mover.area) {
+      if obstacle.area.y0 < mover.area.y1 + gap and mover.area.y0 < obstacle.area.y1 + gap {
         obstacle.area.x1 + gap <= mover.area.x0 + result
       }
     }
