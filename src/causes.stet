@@ -43,25 +43,12 @@ spec fn sums_up(cause: Cause, key: Text, entries: [Entry]) -> Bool {
     })
 }
 
-proof fn several_members(members: Set<Int>) {
-  claim (members.size > 1) == any a in members.keys() {
-    any b in members.keys() { a != b }
-  }
-
-  if members.size > 1 { prove members.keys()[0] != members.keys()[1] }
-}
-
 proof fn several_headings(cause: Cause, key: Text, entries: [Entry]) {
   require sums_up(cause, key, entries)
   claim (cause.headings.size > 1) == is_under_several_headings(entries, key)
 
-  several_members(cause.headings)
   prove every entry in entries {
     if lists(entry, key) { cause.headings.has(entry.heading) }
-  }
-
-  prove every entry in entries {
-    if lists(entry, key) { cause.headings.keys().has(entry.heading) }
   }
 }
 

@@ -46,13 +46,5 @@ proof fn fills_the_places(votes: [Int], top: Top, bar: Int) {
   decreases (votes.max() else 0) - bar
 
   if top == 0 { return }
-  if ahead_of(bar + 1, votes) >= top {
-    fills_the_places(votes, top, bar + 1)
-  } else {
-    prove every own in votes {
-      if own > bar { ahead_of(own, votes) <= ahead_of(bar + 1, votes) }
-    }
-
-    prove ahead_of(bar, votes) <= placed(votes, top)
-  }
+  if ahead_of(bar + 1, votes) >= top { fills_the_places(votes, top, bar + 1) }
 }
