@@ -1,4 +1,4 @@
-import ./samples { Meeting, notes_of }
+import ./samples { Meeting, Phrase, Remark, Voter, depths, notes_of }
 
 fn svg_of(notes: Str) -> Text { draw(outline.parse(notes), 3) }
 
@@ -175,4 +175,65 @@ test "as drawn, a bone touches only its parent and its children" (meeting: Meeti
 
 test "words stay in their cards, and cards stay on the page and off the head" (meeting: Meeting) {
   expect_everything_in_its_place(notes_of(meeting))
+}
+
+// The model below works from the generated remarks, and shares nothing with the program.
+
+// A line of the notes, with the phrases that lead to it from its heading.
+data Mention { path: List<Phrase>, voters: List<Voter> }
+
+fn mentions_of(meeting: [Remark]) -> List<Mention> {
+  var path = List<Phrase>(), mentions = List<Mention>()
+  for index, depth in depths(meeting) {
+    remark = meeting[index]
+    path.truncate(depth - 1)
+    path.push(if remark.phrase == :loud_freeze { :freeze } else { remark.phrase })
+    mentions.push(Mention { path, voters: remark.voters })
+  }
+
+  mentions
+}
+
+fn is_place_of(path: [Phrase], cause: Phrase) -> Bool { path.size >= 2 and path.last() == cause }
+
+fn model_votes(mentions: [Mention], cause: Phrase) -> Int {
+  Voter.all.count(voter => mentions.any(m => is_place_of(m.path, cause) and m.voters.has(voter)))
+}
+
+type SmallTop = Int where 1 <= it <= 4
+
+test "each card's number, votes and highlights match a plain model" (
+  meeting: Meeting,
+  top: SmallTop,
+) {
+  mentions = mentions_of(meeting)
+  var bones = List<List<Phrase>>(), numbered = List<Phrase>()
+  for mention in mentions {
+    bones.push_unique(mention.path)
+    if mention.path.size >= 2 { numbered.push_unique(mention.path[mention.path.size - 1]) }
+  }
+
+  cutoff =
+    numbered.map(cause => model_votes(mentions, cause)).sorted().reversed().get(top - 1) else 0
+  svg = draw(outline.parse(notes_of(meeting)), top)
+  expect svg.count("<line ") == bones.size + 1
+  for index, path in bones {
+    if path.size < 2 { continue }
+
+    cause = path[path.size - 1]
+    votes = model_votes(mentions, cause)
+    places = bones.filter(other => is_place_of(other, cause))
+    is_explained = bones.any(other => is_place_of(other[..other.size - 1], cause))
+    is_shared_root = not is_explained and places.any(other => other[0] != path[0])
+    var looks = List<Text>()
+    if votes > 0 and votes >= cutoff { looks.push("gold") }
+    if places.size > 1 {
+      looks.push(if is_shared_root { "diamond" } else { "dashed" })
+    }
+
+    card = group(svg, "card-{index + 1}")
+    expect look_of(card) == looks.join(" ")
+    expect words_in(card).cut(' ').0.to_int() == numbered.find(cause).map(at => at + 1)
+    expect words_in(card.cut_text("<circle").1 else "") == if votes > 0 { "{votes}" } else { "" }
+  }
 }
