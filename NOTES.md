@@ -19,3 +19,22 @@
 4. Each person's vote for a cause counts once, however many places it's written in.
 5. The best-supported causes are highlighted, and so is every cause that ties at the cutoff.
 6. A root cause is marked as shared exactly when it's listed under two or more headings.
+
+## Other rules
+- Two causes, headings or voters are the same if they differ only in case, spacing, invisible
+  characters, the style of an apostrophe, or how an accent was typed. Each card keeps its own
+  spelling, and the key uses the first.
+- A line that's repeated under the same parent adds to the same bone, and isn't a second place.
+- A cause may be listed under itself, as in a vicious circle. It then recurs, and isn't a root.
+- Causes are numbered from 1 in the order that they're first written. Headings have no numbers.
+- Ribs keep their order, starting at the head, and the first is above the spine. On any bone, the
+  first cause is nearest its base.
+- A vote counts only for the cause that it's beside, and not for what that cause explains. Votes on
+  the problem or a heading are refused. A person may vote for any number of causes.
+- Every place of a recurring cause shows its whole count of votes.
+- `--top 0` highlights nothing for its votes.
+- Square brackets are only for voters. A bullet is `-`, `*` or `•`, followed by a space.
+- A line's indentation has to extend that of the line above, or equal that of a line it follows on
+  from, so tabs and spaces aren't interchangeable.
+- Shared roots take six colors in turn, so a seventh repeats the first. Their numbers still differ.
+- Nothing is written if the notes have a mistake, and `--out` may not name the file given as NOTES.
