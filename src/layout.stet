@@ -28,7 +28,10 @@ spec fn is_on_its_parent(entries: [Entry], piece: Piece) -> Bool {
 // Each piece names its bone by the position of its entry. `extents` has one item for each entry.
 pub fn lay_out(entries: [Entry], extents: [Extent]) -> List<Piece> {
   claim packing.only_family_touches(result)
-  claim every piece in result { piece.bone == 0 or packing.is_held(piece, result) }
+  claim every piece in result {
+    (piece.bone == 0 and piece.role is :line(_)) or packing.is_held(piece, result)
+  }
+
   claim is_complete(entries, result, 0)
   claim every piece in result { is_complete(entries, result, piece.bone) }
   claim every piece in result { piece.bone == 0 or is_on_its_parent(entries, piece) }
