@@ -1,6 +1,8 @@
-import ./samples { Meeting, Phrase, Remark, Voter, depths, notes_of }
+import ./model
+import ./samples { Meeting, Mention, long_meeting, notes_from, notes_of, short_meeting }
 import ./viewer {
-  all_between, card_figure, group, line_figure, look_of, number_in, numbers_in, touches, words_in,
+  all_between, card_figure, group, line_figure, look_of, number_in, numbers_in, touches, unbroken,
+  words_in,
 }
 
 fn svg_of(notes: Str) -> Text { draw(outline.parse(notes), 3) }
@@ -105,63 +107,49 @@ test "words stay in their cards, and cards stay on the page and off the head" (m
   expect_everything_in_its_place(notes_of(meeting))
 }
 
-// The model below works from the generated remarks, and shares nothing with the program.
-
-// A line of the notes, with the phrases that lead to it from its heading.
-data Mention { path: List<Phrase>, voters: List<Voter> }
-
-fn mentions_of(meeting: [Remark]) -> List<Mention> {
-  var path = List<Phrase>(), mentions = List<Mention>()
-  for index, depth in depths(meeting) {
-    remark = meeting[index]
-    path.truncate(depth - 1)
-    path.push(if remark.phrase == :loud_freeze { :freeze } else { remark.phrase })
-    mentions.push(Mention { path, voters: remark.voters })
-  }
-
-  mentions
+test "a long meeting's bones touch only their own family, and its words are inside their cards" {
+  notes = notes_from(long_meeting(each(0..3)))
+  expect_only_family_touches(notes)
+  expect_everything_in_its_place(notes)
 }
 
-fn is_place_of(path: [Phrase], cause: Phrase) -> Bool { path.size >= 2 and path.last() == cause }
+fn expect_cards_to_match_the_model(mentions: [Mention], top: Top) {
+  (bones, modeled) = (model.bones_of(mentions), model.causes_of(mentions, top))
+  svg = draw(outline.parse(notes_from(mentions)), top)
+  expect svg.count("<line ") == bones.size + 1 and svg.count("id=\"card-") == bones.size + 1
+  for index, bone in bones {
+    card = group(svg, "card-{index + 1}")
+    cause = modeled.first_where(cause => model.is_place_of(bone.path, cause.topic)) else {
+      expect look_of(card) == "" and unbroken(words_in(card)) == unbroken(bone.text)
+      continue
+    }
 
-fn model_votes(mentions: [Mention], cause: Phrase) -> Int {
-  Voter.all.count(voter => mentions.any(m => is_place_of(m.path, cause) and m.voters.has(voter)))
+    (before_dot, after_dot) = card.cut_text("<circle")
+    (number, words) = words_in(before_dot).cut(' ')
+    expect look_of(card) == cause.look()
+    expect number.to_int() == cause.number
+    expect unbroken(words else "") == unbroken(bone.text)
+    expect words_in(after_dot else "") == if cause.votes > 0 { "{cause.votes}" } else { "" }
+  }
 }
 
 type SmallTop = Int where 1 <= it <= 4
 
-test "each card's number, votes and highlights match a plain model" (
+test "each card's words, number, votes and highlights match a plain model" (
   meeting: Meeting,
   top: SmallTop,
 ) {
-  mentions = mentions_of(meeting)
-  var bones = List<List<Phrase>>(), numbered = List<Phrase>()
-  for mention in mentions {
-    bones.push_unique(mention.path)
-    if mention.path.size >= 2 { numbered.push_unique(mention.path[mention.path.size - 1]) }
-  }
+  expect_cards_to_match_the_model(short_meeting(meeting), top)
+}
 
-  cutoff =
-    numbered.map(cause => model_votes(mentions, cause)).sorted().reversed().get(top - 1) else 0
-  svg = draw(outline.parse(notes_of(meeting)), top)
-  expect svg.count("<line ") == bones.size + 1
-  for index, path in bones {
-    if path.size < 2 { continue }
+test "a long meeting's cards match the model too" (seed: u16, top: SmallTop) {
+  expect_cards_to_match_the_model(long_meeting(seed), top)
+}
 
-    cause = path[path.size - 1]
-    votes = model_votes(mentions, cause)
-    places = bones.filter(other => is_place_of(other, cause))
-    is_explained = bones.any(other => is_place_of(other[..other.size - 1], cause))
-    is_shared_root = not is_explained and places.any(other => other[0] != path[0])
-    var looks = List<Text>()
-    if votes > 0 and votes >= cutoff { looks.push("gold") }
-    if places.size > 1 {
-      looks.push(if is_shared_root { "diamond" } else { "dashed" })
-    }
-
-    card = group(svg, "card-{index + 1}")
-    expect look_of(card) == looks.join(" ")
-    expect words_in(card).cut(' ').0.to_int() == numbered.find(cause).map(at => at + 1)
-    expect words_in(card.cut_text("<circle").1 else "") == if votes > 0 { "{votes}" } else { "" }
+test "each card of a long chain shows its own words" {
+  chain = List.filled_by(30, n => "{" ".repeat(n)}Step {n}").join("\n")
+  svg = svg_of("Late\n{chain}")
+  for n in 1..30 {
+    expect words_in(group(svg, "card-{n + 1}")) == "{n} Step {n}"
   }
 }

@@ -1,4 +1,5 @@
 // Generated meetings, for the tests of several modules.
+import random
 
 // With so few, the same words often turn up in several places.
 pub table Phrase | text: Str {
@@ -19,28 +20,67 @@ pub data Remark { move: Move, phrase: Phrase, voters: List<Voter> }
 
 pub type Meeting = List<Remark> where it.size <= 40
 
-// Headings have depth 1.
-pub fn depths(meeting: [Remark]) -> List<Int> {
-  var depth = 0
-  meeting.map(remark => {
-    depth = match remark.move {
-      :deeper => depth + 1
-      :same => max(depth, 1)
-      :shallower => if depth > 2 { depth - 1 } else { depth + 1 }
-      :heading => 1
-    }
+// A line of the notes. `path` has the topics that lead to it from its heading, and ends with its
+// own. Lines with the same topic name the same thing, however `text` spells it.
+pub data Mention { path: List<Text>, text: Text, voters: List<Text> }
 
-    depth
-  })
+fn depth_after(depth: Int, move: Move) -> Int {
+  match move {
+    :deeper => depth + 1
+    :same => max(depth, 1)
+    :shallower => if depth > 2 { depth - 1 } else { depth + 1 }
+    :heading => 1
+  }
 }
 
-pub fn notes_of(meeting: [Remark]) -> Text {
+fn add_mention(edit mentions: List<Mention>, move: Move, topic: Str, text: Str, voters: [Text]) {
+  var path: List<Text> = mentions.last()?.path else []
+  path.truncate(depth_after(path.size, move) - 1)
+  path.push(topic)
+  mentions.push(Mention { path, text, voters: if path.size > 1 { copy voters } else { [] } })
+}
+
+pub fn short_meeting(meeting: [Remark]) -> List<Mention> {
+  var mentions = List<Mention>()
+  for Remark { move, phrase, voters } in meeting {
+    topic = if phrase == :loud_freeze { Phrase.freeze } else { phrase }
+    add_mention(edit mentions, move, topic.name, phrase.text, voters.map(voter => "{voter.name}"))
+  }
+
+  mentions
+}
+
+// Has what a generated list is too short for: a dozen or more headings, long chains of causes, many
+// shared roots, and numbers and votes of two digits.
+pub fn long_meeting(seed: Int) -> List<Mention> {
+  var rng = random.new(seed), mentions = List<Mention>(), topic = 0
+  for _ in 0..120 {
+    move = Move.all[rng.weighted([4.0, 4.0, 1.0, 1.0]) else panic("the weights are positive")]
+
+    // Even topics are never explained, so that they can be shared roots.
+    was_root = topic % 2 == 0 and mentions.last() is some(last) and last.path.size > 1
+    topic = rng.below(40)
+    text = "{Phrase.all[topic % Phrase.all.size].text} {topic}"
+    voters = List.filled_by(rng.below(3) * rng.below(5), _ => "Voter {rng.below(20)}")
+    add_mention(
+      edit mentions,
+      if was_root and move == :deeper { :same } else { move },
+      "{topic}",
+      if rng.chance(0.2) { text.upper_ascii() } else { text },
+      voters,
+    )
+  }
+
+  mentions
+}
+
+pub fn notes_from(mentions: [Mention]) -> Text {
   var notes = "Visas are late\n"
-  for index, depth in depths(meeting) {
-    remark = meeting[index]
-    voters = if depth > 1 { remark.voters.map(voter => voter.name).join(", ") } else { "" }
-    notes.add("{" ".repeat(depth)}{remark.phrase.text} [{voters}]\n")
+  for Mention { path, text, voters } in mentions {
+    notes.add("{" ".repeat(path.size)}{text} [{voters.join(", ")}]\n")
   }
 
   notes
 }
+
+pub fn notes_of(meeting: [Remark]) -> Text { notes_from(short_meeting(meeting)) }

@@ -13,6 +13,16 @@ pub fn words_in(markup: Str) -> Text {
   all_between(markup, "<text ", "</text>").map(text => text.cut('>').1 else "").join(" ")
 }
 
+// Leaves out the spaces, since a line may break inside a long word, and undoes any escapes.
+pub fn unbroken(words: Str) -> Text {
+  var plain = words.replace(" ", "")
+  for (escape, character) in [("&lt;", "<"), ("&gt;", ">"), ("&quot;", "\""), ("&amp;", "&")] {
+    plain = plain.replace(escape, character)
+  }
+
+  plain
+}
+
 // Describes a card by how it's drawn.
 pub fn look_of(card: Str) -> Text {
   var looks = List<Text>()
