@@ -18,10 +18,13 @@ pub fn Head.new(problem: Str) -> Head {
   Head { words, length: width * 4 / 3 + 80, half_height: max(words.height() + 60, width * 2 / 3) }
 }
 
-// The gills sweep back less steeply than the ribs do, so the head touches only the spine.
+// How far back the tips of the gills reach. They sweep back less steeply than the ribs do, so the
+// head touches only the spine.
+pub fn Head.gill(self) -> Int { -@half_height / 4 }
+
 pub fn Head.draw(self) -> Html {
   (length, top) = (@length, -@half_height)
-  (gill, brow, lip) = (top / 4, length / 2, length * 9 / 10)
+  (gill, brow, lip) = (@gill(), length / 2, length * 9 / 10)
   eye = Point { x: F64(length * 9 / 20), y: F64(-@words.height() / 2 - 28) }
   outline = "M{gill},{top} C{brow},{top} {lip},{top / 2} {length},-6 L{length - 42},10 "
     + "L{length - 8},22 C{lip - 10},{-top / 2} {brow},{-top} {gill},{-top} Q{-gill},0 {gill},{top}Z"

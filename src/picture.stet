@@ -83,7 +83,7 @@ fn draw_line(piece: Piece, depth: Int) -> Html {
 
 fn bounds_of(pieces: [Piece], head: Head) -> Bounds {
   var bounds = Bounds {
-    left: 0,
+    left: head.gill(),
     right: head.length,
     top: -head.half_height,
     bottom: head.half_height,

@@ -37,7 +37,15 @@ pub data Figure { points: List<Point>, radius: F64 }
 
 pub fn numbers_in(markup: Str, attribute: Str) -> List<F64> {
   value = all_between(markup, " {attribute}=\"", "\"").first() else return []
-  value.replace(",", " ").words().map(word => word.to_float() else panic("not a number: {word}"))
+  numbers_of(value)
+}
+
+fn numbers_of(list: Str) -> List<F64> {
+  list.replace(",", " ").words().map(word => word.to_float() else panic("not a number: {word}"))
+}
+
+fn points_of(numbers: [F64]) -> List<Point> {
+  numbers.chunks(2).map(pair => Point { x: pair[0], y: pair[1] })
 }
 
 pub fn number_in(markup: Str, attribute: Str) -> F64 { numbers_in(markup, attribute)[0] }
@@ -51,9 +59,66 @@ pub fn line_figure(svg: Str, bone: Int) -> Figure {
 pub fn card_figure(svg: Str, bone: Int) -> Figure {
   polygon = all_between(group(svg, "card-{bone}"), "<polygon", "/>")[0]
   Figure {
-    points: numbers_in(polygon, "points").chunks(2).map(pair => Point { x: pair[0], y: pair[1] }),
+    points: points_of(numbers_in(polygon, "points")),
     radius: (numbers_in(polygon, "stroke-width").first() else 1.0) / 2.0,
   }
+}
+
+// Follows the first path in the markup, and cuts each curve into short lines.
+pub fn path_figure(markup: Str) -> Figure {
+  path = all_between(markup, "<path", "/>")[0]
+  var steps = all_between(path, " d=\"", "\"")[0].trim_suffix("Z") + "", points = List<Point>()
+  for command in "MLCQlh".chars { steps = steps.replace("{command}", ";{command}") }
+  for step in steps.split(';').list()[1..] {
+    numbers = numbers_of(step[1..])
+    here = points.last() else Point { x: 0.0, y: 0.0 }
+    match step[0] {
+      'M' | 'L' => points.append(points_of(numbers))
+      'C' | 'Q' => for n in 1..=24 {
+        points.push(on_curve([here] + points_of(numbers), F64(n) / 24.0))
+      }
+      'l' => points.push(Point { x: here.x + numbers[0], y: here.y + numbers[1] })
+      else => points.push(Point { x: here.x + numbers[0], y: here.y })
+    }
+  }
+
+  points.dedup()
+  if points.first() == points.last() { _ = points.pop() }
+  Figure { points, radius: (numbers_in(path, "stroke-width").first() else 0.0) / 2.0 }
+}
+
+fn on_curve(controls: [Point], t: F64) -> Point {
+  if controls.size == 1 { return controls[0] }
+  (a, b) = (on_curve(controls[..controls.size - 1], t), on_curve(controls[1..], t))
+  Point { x: a.x + t * (b.x - a.x), y: a.y + t * (b.y - a.y) }
+}
+
+// Returns the first circle in the markup.
+pub fn circle_figure(markup: Str) -> Figure {
+  circle = all_between(markup, "<circle", "/>")[0]
+  (x, y, r) = (number_in(circle, "cx"), number_in(circle, "cy"), number_in(circle, "r"))
+  angles = List.filled_by(24, n => F64(15 * n).to_radians())
+  Figure { points: angles.map(a => Point { x: x + r * a.cos(), y: y + r * a.sin() }), radius: 0.0 }
+}
+
+fn box_figure(x: F64, y: F64, width: F64, height: F64) -> Figure {
+  Figure {
+    points: points_of([x, y, x + width, y, x + width, y + height, x, y + height]),
+    radius: 0.0,
+  }
+}
+
+pub fn page_figure(svg: Str) -> Figure {
+  [x, y, width, height] = numbers_in(svg, "viewBox") else panic("a viewBox has four numbers")
+  box_figure(x, y, width, height)
+}
+
+// Returns a box for each line of text, from the top of its capitals to the foot of its descenders.
+pub fn text_figures(markup: Str) -> List<Figure> {
+  all_between(markup, "<text", "</text>").map(text => {
+    (x, y, size) = (number_in(text, "x"), number_in(text, "y"), number_in(text, "font-size"))
+    box_figure(x, y - 0.8 * size, number_in(text, "textLength"), 1.05 * size)
+  })
 }
 
 fn Figure.edges(self) -> List<(Point, Point)> {
@@ -76,12 +141,22 @@ fn distance_to_edge(p: Point, a: Point, b: Point) -> F64 {
   (a.x + along * dx - p.x).hypot(a.y + along * dy - p.y)
 }
 
-// Says whether less than two pixels of background show between them.
-pub fn touches(first: Figure, second: Figure) -> Bool {
-  near = first.radius + second.radius + 2.0
-  if first.contains(second.points[0]) or second.contains(first.points[0]) { return true }
-  first.edges().any(((a, b)) => second.edges().any(((c, d)) => {
+fn edges_are_within(first: Figure, second: Figure, near: F64) -> Bool {
+  others = second.edges()
+  first.edges().any(((a, b)) => others.any(((c, d)) => {
     crosses = turn(a, b, c) * turn(a, b, d) < 0.0 and turn(c, d, a) * turn(c, d, b) < 0.0
     crosses or distance_to_edge(a, c, d) < near or distance_to_edge(c, a, b) < near
   }))
+}
+
+// Says whether less than two pixels of background show between them.
+pub fn touches(first: Figure, second: Figure) -> Bool {
+  first.contains(second.points[0])
+    or second.contains(first.points[0])
+    or edges_are_within(first, second, first.radius + second.radius + 2.0)
+}
+
+// Says whether all of `inner` is inside it, with two pixels to spare.
+pub fn Figure.surrounds(self, inner: Figure) -> Bool {
+  @contains(inner.points[0]) and not edges_are_within(self, inner, inner.radius + 2.0)
 }
