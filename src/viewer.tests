@@ -108,6 +108,37 @@ fn box_figure(x: F64, y: F64, width: F64, height: F64) -> Figure {
   }
 }
 
+// Returns the first rectangle in the markup, with its rounded corners.
+pub fn rect_figure(markup: Str) -> Figure {
+  rect = all_between(markup, "<rect", "/>")[0]
+  (x, y, r) = (number_in(rect, "x"), number_in(rect, "y"), number_in(rect, "rx"))
+  inner = box_figure(
+    x + r,
+    y + r,
+    number_in(rect, "width") - 2.0 * r,
+    number_in(rect, "height") - 2.0 * r,
+  )
+  points = List.filled_by(24, n => {
+    (corner, angle) = (inner.points[n / 6], F64(15 * n + 187).to_radians())
+    Point { x: corner.x + r * angle.cos(), y: corner.y + r * angle.sin() }
+  })
+
+  Figure { points, radius: 0.0 }
+}
+
+// Returns the diamonds and the rounded shapes that hold numbers.
+pub fn badge_figures(markup: Str) -> List<Figure> {
+  markup.lines()
+    .filter(line => line.starts_with("<path") or line.contains(" rx=\"10\""))
+    .map(line => if line.starts_with("<path") { path_figure(line) } else { rect_figure(line) })
+}
+
+// Takes a figure from a group to the page.
+pub fn Figure.translated(self, markup: Str) -> Figure {
+  [dx, dy] = numbers_of(all_between(markup, "translate(", ")")[0]) else panic("expected x and y")
+  Figure { ..self, points: @points.map(p => Point { x: p.x + dx, y: p.y + dy }) }
+}
+
 pub fn page_figure(svg: Str) -> Figure {
   [x, y, width, height] = numbers_in(svg, "viewBox") else panic("a viewBox has four numbers")
   box_figure(x, y, width, height)
@@ -149,14 +180,32 @@ fn edges_are_within(first: Figure, second: Figure, near: F64) -> Bool {
   }))
 }
 
-// Says whether less than two pixels of background show between them.
-pub fn touches(first: Figure, second: Figure) -> Bool {
+fn are_within(first: Figure, second: Figure, room: F64) -> Bool {
   first.contains(second.points[0])
     or second.contains(first.points[0])
-    or edges_are_within(first, second, first.radius + second.radius + 2.0)
+    or edges_are_within(first, second, first.radius + second.radius + room)
 }
+
+// Says whether less than two pixels of background show between them.
+pub fn touches(first: Figure, second: Figure) -> Bool { are_within(first, second, 2.0) }
+
+pub fn overlaps(first: Figure, second: Figure) -> Bool { are_within(first, second, 0.01) }
 
 // Says whether all of `inner` is inside it, with two pixels to spare.
 pub fn Figure.surrounds(self, inner: Figure) -> Bool {
   @contains(inner.points[0]) and not edges_are_within(self, inner, inner.radius + 2.0)
+}
+
+// Each badge holds one number, and no other words overlap a badge or each other.
+pub fn expect_legible(markup: Str) {
+  (lines, badges) = (text_figures(markup), badge_figures(markup))
+  for index, line in lines {
+    expect not lines[..index].any(other => overlaps(line, other))
+  }
+
+  for index, badge in badges {
+    expect not badges[..index].any(other => overlaps(badge, other))
+    [number] = lines.filter(line => overlaps(line, badge)) else panic("words overlap a badge")
+    expect number.points.all(corner => badge.contains(corner))
+  }
 }
