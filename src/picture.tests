@@ -1,8 +1,8 @@
 import ./model
 import ./samples { Meeting, Mention, long_meeting, notes_from, notes_of, short_meeting }
 import ./viewer {
-  all_between, card_figure, group, line_figure, look_of, number_in, numbers_in, touches, unbroken,
-  words_in,
+  Figure, all_between, card_figure, group, line_figure, look_of, number_in, numbers_in, overlaps,
+  touches, unbroken, words_in,
 }
 
 fn svg_of(notes: Str) -> Text { draw(outline.parse(notes), 3) }
@@ -70,6 +70,15 @@ fn expect_only_family_touches(notes: Str) {
   }
 }
 
+fn expect_nothing_over_the_words(markup: Str, card: Figure) {
+  viewer.expect_legible(markup)
+  for badge in viewer.badge_figures(markup) { expect badge.points.all(p => card.contains(p)) }
+  if markup.contains("<circle") {
+    dot = viewer.circle_figure(markup)
+    expect card.surrounds(dot) and not viewer.text_figures(markup).any(line => overlaps(line, dot))
+  }
+}
+
 fn expect_everything_in_its_place(notes: Str) {
   svg = svg_of(notes)
   [left, top, width, height] = numbers_in(svg, "viewBox") else panic("a viewBox has four numbers")
@@ -89,6 +98,8 @@ fn expect_everything_in_its_place(notes: Str) {
         expect card.contains(Point { x: end, y: y + 0.25 * size })
       }
     }
+
+    expect_nothing_over_the_words(group(svg, "card-{bone}"), card)
   }
 }
 
@@ -111,6 +122,14 @@ test "a long meeting's bones touch only their own family, and its words are insi
   notes = notes_from(long_meeting(each(0..3)))
   expect_only_family_touches(notes)
   expect_everything_in_its_place(notes)
+}
+
+test "words of any length keep off a card's number and its votes, on both sides of the spine" {
+  text = each("late ", "WWW ", "Aufenthalt", "签证").repeat(each(1..16))
+  voters = List.filled_by(each(1, 100), n => "Voter {n}").join(", ")
+  cause = "{text} [{voters}]"
+  expect_everything_in_its_place("Late\nA\n {cause}\n b\n  {cause}\nB\n {cause}\n b\n  {cause}")
+  expect_everything_in_its_place("Late\nA\n {cause}\n  {cause}\nB\n {cause}\n  {cause}")
 }
 
 fn expect_cards_to_match_the_model(mentions: [Mention], top: Top) {
