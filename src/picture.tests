@@ -172,3 +172,49 @@ test "each card of a long chain shows its own words" {
     expect words_in(group(svg, "card-{n + 1}")) == "{n} Step {n}"
   }
 }
+
+fn diamond_color(markup: Str) -> Text {
+  all_between(all_between(markup, "<path", "/>")[0], " fill=\"", "\"")[0]
+}
+
+test "shared roots take six colors in turn, and each keeps its own on every card and in the key" {
+  // The other causes between them use up no color.
+  listed = List.filled_by(14, n => " root {n}\n other {n}\n  deeper {n}").join("\n")
+  roots = List.filled_by(14, n => " root {n}\n other {n}").join("\n")
+  svg = svg_of("Late\nA\n{listed}\nB\n{roots}")
+  in_key = group(svg, "key")
+    .lines()
+    .filter(line => line.starts_with("<path"))
+    .map(line => diamond_color(line))
+  expect in_key.size == 14 and Set.of(in_key[..6]).size == 6
+  for n, color in in_key {
+    expect color == in_key[n % 6]
+    for bone in [2 + 3 * n, 45 + 2 * n] {
+      card = group(svg, "card-{bone}")
+      expect diamond_color(card) == color and card.contains("stroke=\"{color}\"")
+    }
+  }
+}
+
+fn expect_bones_in_order(notes: Str) {
+  entries = outline.parse(notes)
+  svg = svg_of(notes)
+  ends = List.filled_by(entries.size, bone => line_figure(svg, bone).points)
+  if entries.size > 1 { expect ends[1].all(end => end.y <= 0.0) }
+  for bone, entry in entries {
+    // The head is at the origin, and every bone grows away from it.
+    reaches = ([bone] + entry.children).map(line => {
+      ends[line].map(end => -end.x).min() else panic("a line has ends")
+    })
+
+    expect every i in 1..reaches.size { reaches[i - 1] < reaches[i] }
+  }
+}
+
+test "the first rib is above the spine, and bones keep their order from the base" (
+  meeting: Meeting,
+  seed: u16,
+) {
+  expect_bones_in_order(notes_of(meeting))
+  expect_bones_in_order(notes_from(long_meeting(seed)))
+}
