@@ -18,9 +18,21 @@ pub type Card = heading(Paragraph) | cause(Paragraph, Tags)
 // What stands to the left and the right of a cause's words.
 pub data Tags { number: Int, marks: Marks, votes: Line? }
 
+// The card has the number and the votes of `cause`, and shows no votes if it has none.
+pub spec fn are_tags_of(tags: Tags, cause: Cause) -> Bool {
+  tags.number == cause.number
+    and if tags.votes is some(votes) {
+      cause.votes() > 0 and votes.text == signed_decimal(cause.votes())
+    } else {
+      cause.votes() == 0
+    }
+}
+
 pub fn for_heading(text: Str) -> Card { :heading(heading_font.wrap(text, 190)) }
 
 pub fn for_cause(text: Str, depth: Int, cause: Cause, cause_marks: Marks) -> Card {
+  claim result is :cause(_, tags) and are_tags_of(tags, cause) and tags.marks == cause_marks
+
   (size, max_width) = if depth == 2 { (14, 130) } else { (12, 100) }
   words = Font { size }.wrap(text, max_width)
   votes: Line? = if cause.votes() > 0 { figure_font.line("{cause.votes()}") } else { none }

@@ -62,6 +62,9 @@ pub fn gather(entries: [Entry]) -> Map<Text, Cause> {
     every other_key, other in result { (cause.number == other.number) == (key == other_key) }
   }
 
+  // Lists that follow the order of the map can be indexed by a cause's number.
+  claim every index, cause in result.values() { cause.number == index + 1 }
+
   // Its votes are the size of this set, so nobody is missed and nobody is counted twice.
   claim every key, cause in result {
     cause.votes() == cause.voters.size and every voter: Text {
@@ -90,6 +93,7 @@ pub fn gather(entries: [Entry]) -> Map<Text, Cause> {
         and every other_key, other in causes { key == other_key or cause.number != other.number }
     }
 
+    invariant every index, cause in causes.values() { cause.number == index + 1 }
     invariant every key, cause in causes { sums_up(cause, key, entries[..at]) }
 
     if entry.depth < 2 { continue }

@@ -17,11 +17,40 @@ pub type Recurrence = once | repeated | shared_root(color: Text)
 
 pub data Marks { is_best: Bool = false, recurrence: Recurrence = :once }
 
+// These are the marks that `cause` has earned, among `all`.
+pub spec fn are_earned(marks: Marks, cause: Cause, all: [Cause], top: Int) -> Bool {
+  marks.is_best == (cause.votes() > 0 and all.count(other => other.votes() > cause.votes()) < top)
+    and (marks.recurrence is :shared_root(_)) == cause.is_shared_root()
+    and (marks.recurrence is :repeated) == (cause.recurs() and not cause.is_shared_root())
+}
+
+spec fn shared_roots_in(all: [Cause]) -> Int { all.count(cause => cause.is_shared_root()) }
+
 // Returns the marks of each cause, in the same order.
 pub fn assign(all: [Cause], top: Top) -> List<Marks> {
+  claim result.size == all.size
+  claim every i, cause in all { are_earned(result[i], cause, all, top) }
+
+  // Two shared roots have the same color only if they're six or more apart in turn.
+  claim every j in 0..all.size {
+    every i in 0..j {
+      if all[i].is_shared_root() and result[i].recurrence == result[j].recurrence {
+        shared_roots_in(all[i..j]) >= 6
+      }
+    }
+  }
+
   best = ranking.highlights(all.map(cause => cause.votes()), top)
   var marks = List<Marks>(), roots = 0
   for index, cause in all {
+    invariant marks.size == index and roots == shared_roots_in(all[..index])
+    invariant every i in 0..index { are_earned(marks[i], all[i], all, top) }
+    invariant every i in 0..index {
+      if marks[i].recurrence is :shared_root(color) {
+        color == root_colors[shared_roots_in(all[..i]) % 6]
+      }
+    }
+
     var recurrence: Recurrence = if cause.recurs() { :repeated } else { :once }
     if cause.is_shared_root() {
       recurrence = :shared_root(root_colors[roots % root_colors.size])

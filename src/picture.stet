@@ -3,7 +3,7 @@ import markup
 import ./anatomy { Head }
 import ./canvas { Point, ink, paper }
 import ./cards { Card }
-import ./causes
+import ./causes { Cause }
 import ./key
 import ./layout
 import ./marks
@@ -15,7 +15,29 @@ const margin = 36
 
 data Bounds { left: Int, right: Int, top: Int, bottom: Int }
 
+// The card is made from this entry's own words, and has the number, the votes and the marks of the
+// cause that the entry lists.
+spec fn is_card_of(card: Card, entry: Entry, by_key: Map<Text, Cause>, top: Int) -> Bool {
+  match card {
+    :heading(_) => entry.depth == 1 and card == cards.for_heading(entry.text)
+    :cause(_, tags) => by_key.get(entry.key) is some(cause)
+      and card == cards.for_cause(entry.text, entry.depth, cause, tags.marks)
+      and cards.are_tags_of(tags, cause)
+      and marks.are_earned(tags.marks, cause, by_key.values(), top)
+  }
+}
+
 pub fn draw(entries: [Entry], top: Top) -> Text {
+  claim before Card.draw(card, bone, _) {
+    is_card_of(card, entries[bone], causes.gather(entries), top)
+  }
+
+  claim before key.draw(_, listed, listed_marks) {
+    identical(listed, causes.gather(entries).values()) and every cause in listed {
+      marks.are_earned(listed_marks[cause.number - 1], cause, listed, top)
+    }
+  }
+
   by_key = causes.gather(entries)
   all = by_key.values()
   all_marks = marks.assign(all, top)
