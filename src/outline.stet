@@ -37,9 +37,58 @@ type Reader {
   open: List<OpenEntry> = [],                // From a heading down to the latest line.
   positions: Map<(Int, Text), Int> = Map(),  // By the parent's position and the key.
 }
+  claim @entries.size == 0 or is_tree(@entries)
+  claim every entry in @open { 1 <= entry.position < @entries.size }
+  claim every (parent, key), child in @positions {
+    0 <= parent < @entries.size
+      and @entries[parent].children.has(child)
+      and @entries[child].key == key
+  }
+  claim every parent, entry in @entries {
+    every child in entry.children { @positions.has((parent, @entries[child].key)) }
+  }
+
+// The entry at `child` comes after its parent, one level deeper, and under the same heading.
+pub spec fn descends(entries: [Entry], parent: Int, child: Int) -> Bool {
+  0 <= parent < child < entries.size
+    and entries[child].depth == entries[parent].depth + 1
+    and entries[child].heading == if parent == 0 { child } else { entries[parent].heading }
+}
+
+spec fn has_one_parent(entries: [Entry], child: Int) -> Bool {
+  (any parent in 0..child { entries[parent].children.has(child) }) and every a, first in entries {
+    every b, second in entries {
+      a == b or not (first.children.has(child) and second.children.has(child))
+    }
+  }
+}
+
+// They're in the order that they were first written, and no two name the same thing.
+spec fn are_distinct(entries: [Entry], children: [Int]) -> Bool {
+  every j, later in children {
+    every earlier in children[..j] {
+      earlier < later and entries[earlier].key != entries[later].key
+    }
+  }
+}
+
+// The problem is the root, and every other entry explains exactly one entry before it.
+pub spec fn is_tree(entries: [Entry]) -> Bool {
+  entries.size > 0
+    and entries[0].depth == 0
+    and (every child in 1..entries.size {
+      entries[child].depth >= 1 and has_one_parent(entries, child)
+    })
+    and (every parent, entry in entries {
+      every child in entry.children { descends(entries, parent, child) }
+    })
+    and (every entry in entries { are_distinct(entries, entry.children) })
+}
 
 // Returns the entries in the order that they're first written, so the problem is at position 0.
 pub fn parse(input: [u8]) -> List<Entry> {
+  claim if succeeds { is_tree(result) }
+
   var reader = Reader {}, number = 0
   for bytes in (input.strip_prefix("\u{feff}") else input).split('\n') {
     number += 1
@@ -71,6 +120,8 @@ fn Reader.read(edit self, bytes: [u8]) {
 // Closes the entries that a line with this indentation isn't under, and returns the one it
 // explains.
 fn Reader.parent_at(edit self, indent: Str) -> Int {
+  claim if succeeds { result == 0 or 1 <= result < @entries.size }
+
   latest = @open.last() else return 0
   if indent.size > latest.indent.size and indent.starts_with(latest.indent) {
     return latest.position
@@ -83,6 +134,9 @@ fn Reader.parent_at(edit self, indent: Str) -> Int {
 
 // A meeting often goes back to an earlier heading or cause, and then adds to the same bone.
 fn Reader.find_or_add(edit self, parent: Int, text: Str) -> Int {
+  proved require 0 <= parent < @entries.size
+  claim 1 <= result < @entries.size
+
   key = key_of(text)
   if @positions.get((parent, key)) is some(known) { return known }
 
