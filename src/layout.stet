@@ -1,8 +1,10 @@
 // Lays out a whole fish. The pieces are in the spine's frame, where x runs from the head to the
 // tail and y is the height above the spine.
-import ./outline { Entry }
-import ./packing { Branch, Piece, Side, has_piece }
+import ./outline { Entry, is_tree }
+import ./packing { Area, Branch, Piece, Side, has_piece }
 import ./ribs
+
+part proofs/layout
 
 // The room that an entry's card takes. The problem is written in the head, which is in front of
 // the spine's base, so the spine's card is the tail.
@@ -25,8 +27,24 @@ spec fn is_on_its_parent(entries: [Entry], piece: Piece) -> Bool {
   }
 }
 
+// A line is level at an even depth and square to the spine at an odd one, and a card has the room
+// that it asked for. The piece is in the frame of a bone at `frame_depth`.
+spec fn has_its_shape(entries: [Entry], extents: [Extent], piece: Piece, frame_depth: Int) -> Bool {
+  Area { x0, x1, y0, y1 } = piece.area
+  (width, height) = if frame_depth % 2 == 0 { (x1 - x0, y1 - y0) } else { (y1 - y0, x1 - x0) }
+  0 <= piece.bone < min(entries.size, extents.size) and match piece.role {
+    :card => width >= extents[piece.bone].width and height >= extents[piece.bone].height
+    :line(_) => if entries[piece.bone].depth % 2 == 0 {
+      width > 0 and height == 0
+    } else {
+      width == 0 and height > 0
+    }
+  }
+}
+
 // Each piece names its bone by the position of its entry. `extents` has one item for each entry.
 pub fn lay_out(entries: [Entry], extents: [Extent]) -> List<Piece> {
+  proved require is_tree(entries)
   claim packing.only_family_touches(result)
   claim every piece in result {
     (piece.bone == 0 and piece.role is :line(_)) or packing.is_held(piece, result)
@@ -35,38 +53,42 @@ pub fn lay_out(entries: [Entry], extents: [Extent]) -> List<Piece> {
   claim is_complete(entries, result, 0)
   claim every piece in result { is_complete(entries, result, piece.bone) }
   claim every piece in result { piece.bone == 0 or is_on_its_parent(entries, piece) }
+  claim every piece in result { has_its_shape(entries, extents, piece, 0) }
+  claim every bone in 0..entries.size { is_complete(entries, result, bone) }
 
-  grow(entries, extents, 0).outline(0)
+  pieces = grow(entries, extents, 0).outline(0)
+  prove every bone in 0..entries.size { is_complete(entries, pieces, bone) } by {
+    reaches_every_bone(entries, pieces, bone)
+  }
+
+  pieces
 }
 
 fn grow(entries: [Entry], extents: [Extent], position: Int) -> Branch {
-  claim result.bone == position
-  claim is_complete(entries, result.pieces, position)
-  claim every piece in result.pieces { is_complete(entries, result.pieces, piece.bone) }
-  claim every piece in result.pieces { is_on_its_parent(entries, piece) }
+  proved require is_tree(entries)
+  claim is_grown(entries, extents, position, result)
 
   entry = entries[position]
   children = entry.children.map(child => grow(entries, extents, child))
+  prove every index, child in children { is_grown(entries, extents, entry.children[index], child) }
 
   // Smaller bones all grow away from the spine, so that they slant the same way as their rib.
   sides = if entry.depth == 0 { ribs.choose_sides(children) } else { children.map(_ => Side.above) }
 
   var branch = Branch(position)
   for index, child in children {
-    invariant branch.bone == position
-    invariant every done in entry.children[..index] {
-      has_piece(branch.pieces, done, :line(position))
-    }
+    invariant is_growing(entries, extents, position, index, branch)
 
-    invariant every piece in branch.pieces { is_complete(entries, branch.pieces, piece.bone) }
-    invariant every piece in branch.pieces { is_on_its_parent(entries, piece) }
-
+    spec before = branch
     branch.attach(child, sides[index])
+    proof attaching(entries, extents, position, index, before, child, branch)
   }
 
   Extent { width, height } = extents[position]
   (along, across) = if is_slanted(entry.depth) { (height, width) } else { (width, height) }
+  spec before = branch
   branch.finish(stalk(entry), along, across.ceil_div(2))
+  proof finishing(entries, extents, position, before, branch)
   branch
 }
 

@@ -69,6 +69,14 @@ pub spec fn has_piece(pieces: [Piece], bone: Int, role: Role) -> Bool {
   any piece in pieces { piece.bone == bone and piece.role == role }
 }
 
+// It's the same piece, with its width and its height swapped.
+pub spec fn is_turned(piece: Piece, original: Piece) -> Bool {
+  piece.bone == original.bone
+    and piece.role == original.role
+    and piece.area.x1 - piece.area.x0 == original.area.y1 - original.area.y0
+    and piece.area.y1 - piece.area.y0 == original.area.x1 - original.area.x0
+}
+
 // A line may touch its own card, its parent's line and its children's lines. All else is apart.
 pub spec fn only_family_touches(pieces: [Piece]) -> Bool {
   every a in pieces {
@@ -103,16 +111,26 @@ pub fn Branch.turned(self, parent: Int, side: Side) -> List<Piece> {
   @outline(parent).map(piece => Piece { ..piece, area: piece.area.turned(side) })
 }
 
+// `after` has the pieces of `before`, those of `child` and the child's line, and no others.
+pub spec fn is_attached(before: Branch, child: Branch, after: Branch) -> Bool {
+  after.bone == before.bone
+    and (every piece in before.pieces + child.pieces {
+      has_piece(after.pieces, piece.bone, piece.role)
+    })
+    and has_piece(after.pieces, child.bone, :line(after.bone))
+    and every piece in after.pieces {
+      before.pieces.has(piece)
+        or (any original in child.pieces { is_turned(piece, original) })
+        or (piece.bone == child.bone
+          and piece.role == :line(after.bone)
+          and piece.area.x0 == piece.area.x1
+          and piece.area.y1 - piece.area.y0 == child.length)
+    }
+}
+
 // Slides a finished branch in from the tip of this bone, as far as it will go.
 pub fn Branch.attach(edit self, child: Branch, side: Side) {
-  claim @bone == old @bone
-  claim every piece in old @pieces + child.pieces { has_piece(@pieces, piece.bone, piece.role) }
-  claim has_piece(@pieces, child.bone, :line(@bone))
-  claim every piece in @pieces {
-    has_piece(old @pieces, piece.bone, piece.role)
-      or has_piece(child.pieces, piece.bone, piece.role)
-      or (piece.bone == child.bone and piece.role == :line(@bone))
-  }
+  claim is_attached(old self, child, self)
 
   moving = child.turned(@bone, side)
   joint = slide(@pieces, moving, max(@length + stride, first_joint(moving)))
@@ -128,6 +146,14 @@ pub fn Branch.attach(edit self, child: Branch, side: Side) {
 // Ends the bone with its card, at least `stalk` beyond its last joint. The card extends `along` the
 // bone, and `half_across` to each side of it.
 pub fn Branch.finish(edit self, stalk: Size, along: Size, half_across: Size) {
+  claim @bone == old @bone and @length > 0
+  claim @pieces.last() is some(card)
+    and @pieces == old @pieces + [card]
+    and card.bone == @bone
+    and card.role == :card
+    and card.area.x1 - card.area.x0 == along
+    and card.area.y1 - card.area.y0 == 2 * half_across
+
   area = Area { x0: 0, x1: along, y0: -half_across, y1: half_across }
   card = Piece { bone: @bone, role: :card, area }
   tip = slide(@pieces, [card], @length + max(stalk, gap))

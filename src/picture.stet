@@ -28,6 +28,7 @@ spec fn is_card_of(card: Card, entry: Entry, by_key: Map<Text, Cause>, top: Int)
 }
 
 pub fn draw(entries: [Entry], top: Top) -> Text {
+  proved require outline.is_tree(entries)
   claim before Card.draw(card, bone, _) {
     is_card_of(card, entries[bone], causes.gather(entries), top)
   }
