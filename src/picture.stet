@@ -33,6 +33,15 @@ pub fn draw(entries: [Entry], top: Top) -> Text {
     is_card_of(card, entries[bone], causes.gather(entries), top)
   }
 
+  // Nothing that was laid out is passed over.
+  claim every bone in 1..entries.size {
+    any Card.draw(_, drawn, _) returned _ { drawn == bone }
+  }
+
+  claim every bone in 1..entries.size {
+    any draw_line(piece, _) returned _ { piece.bone == bone }
+  }
+
   claim before key.draw(_, listed, listed_marks) {
     identical(listed, causes.gather(entries).values()) and every cause in listed {
       marks.are_earned(listed_marks[cause.number - 1], cause, listed, top)
@@ -56,7 +65,15 @@ pub fn draw(entries: [Entry], top: Top) -> Text {
 
   // Cards go on top, to hide the ends of the lines.
   var lines: Html = "", labels: Html = ""
-  for piece in pieces {
+  for at, piece in pieces {
+    invariant every done in pieces[..at] {
+      if done.role is :line(_) {
+        any draw_line(drawn, _) returned _ { drawn.bone == done.bone }
+      } else {
+        done.bone == 0 or any Card.draw(_, drawn, _) returned _ { drawn == done.bone }
+      }
+    }
+
     if piece.role is :line(_) {
       lines.add(draw_line(piece, entries[piece.bone].depth))
     } else if entry_cards[piece.bone] is some(card) {
