@@ -2,6 +2,8 @@
 // indented under what it explains.
 import unicode
 
+part proofs/outline
+
 // One bone of the fish: the problem at depth 0, a heading at depth 1, or a cause in one place.
 pub data Entry {
   text: Text,
@@ -27,7 +29,7 @@ pub table Mistake | advice: Str {
 
 pub data BadLine { number: Int, mistake: Mistake }
 
-data Line { indent: Text, text: Text, voters: List<Text> }
+data Line { indent: Text, text: Text, key: Text, voters: List<Text> }
 
 // An entry that later lines may still be indented under.
 data OpenEntry { indent: Text, position: Int }
@@ -39,6 +41,9 @@ type Reader {
 }
   claim @entries.size == 0 or is_tree(@entries)
   claim every entry in @open { 1 <= entry.position < @entries.size }
+  claim every j, inner in @open {
+    every outer in @open[..j] { outer.indent.size < inner.indent.size }
+  }
   claim every (parent, key), child in @positions {
     0 <= parent < @entries.size
       and @entries[parent].children.has(child)
@@ -85,14 +90,81 @@ pub spec fn is_tree(entries: [Entry]) -> Bool {
     and (every entry in entries { are_distinct(entries, entry.children) })
 }
 
+// Returns none for a blank line, a comment or a mistake.
+spec fn line_in(bytes: [u8]) -> Line? {
+  if bytes.size > Size.max_items() { return none }  // No input is that long.
+  source = try bytes.utf8()
+  if parse_line(source) returns line { line } else { none }
+}
+
+spec fn rows_of(input: [u8]) -> [[u8]] { (input.strip_prefix("\u{feff}") else input).parts('\n') }
+
+// A line explains the nearest one above it that's indented less, or else the problem.
+spec fn explains(lines: [Line], at: Int, above: Int) -> Bool {
+  0 <= above < at < lines.size
+    and (above == 0 or lines[above].indent.size < lines[at].indent.size)
+    and every between in above + 1..at { lines[between].indent.size >= lines[at].indent.size }
+}
+
+// For each line, the position of its entry.
+spec data Placement { positions: List<Int> }
+
+// Each line has an entry that names the same thing, under the entry of the line that it explains.
+spec fn holds_every_line(entries: [Entry], lines: [Line], positions: [Int]) -> Bool {
+  positions.size == lines.size
+    and (every at, position in positions {
+      0 <= position < entries.size
+        and (position == 0) == (at == 0)
+        and entries[position].key == lines[at].key
+    })
+    and every at in 1..lines.size {
+      every above in 0..at {
+        if explains(lines, at, above) { entries[positions[above]].children.has(positions[at]) }
+      }
+    }
+}
+
+// Each entry has the words of its first line, and the voters of all of its lines and no others.
+spec fn adds_nothing(entries: [Entry], lines: [Line], positions: [Int]) -> Bool {
+  positions.size == lines.size
+    and (every position, entry in entries {
+      any at, line in lines {
+        positions[at] == position and not positions[..at].has(position) and entry.text == line.text
+      }
+    })
+    and every position, entry in entries {
+      every voter: Text {
+        entry.voters.has(voter)
+          == any at, line in lines { positions[at] == position and line.voters.has(voter) }
+      }
+    }
+}
+
 // Returns the entries in the order that they're first written, so the problem is at position 0.
 pub fn parse(input: [u8]) -> List<Entry> {
   claim if succeeds { is_tree(result) }
+  claim if succeeds {
+    lines = rows_of(input).filter_map(line_in)
+    any placed: Placement {
+      holds_every_line(result, lines, placed.positions)
+        and adds_nothing(result, lines, placed.positions)
+    }
+  }
 
   var reader = Reader {}, number = 0
+  spec rows = rows_of(input)
+  spec var placed = Placement { positions: [] }
   for bytes in (input.strip_prefix("\u{feff}") else input).split('\n') {
+    invariant 0 <= number <= rows.size and _rest.remaining() == rows[number..]
+    invariant has_read(reader, rows[..number].filter_map(line_in), placed.positions)
+
+    spec before = reader
+    spec lines = rows[..number].filter_map(line_in)
+    prove bytes == rows[number]
     number += 1
     reader.read(bytes) catch mistake { fail BadLine { number, mistake } }
+    proof reading(before, lines, placed.positions, line_in(bytes), reader)
+    spec placed = Placement { positions: placed.positions + position_of(line_in(bytes), reader) }
   }
 
   if reader.entries.is_empty() { fail BadLine { number: 1, mistake: :no_problem } }
@@ -101,18 +173,20 @@ pub fn parse(input: [u8]) -> List<Entry> {
 }
 
 fn Reader.read(edit self, bytes: [u8]) {
+  claim if succeeds { is_step(old self, line_in(bytes), self) }
+
   source = bytes.utf8() else fail Mistake.not_utf8
   line = parse_line(source) else return
   if @entries.is_empty() {
     if not line.voters.is_empty() { fail Mistake.misplaced_votes }
-    @entries.push(Entry { text: line.text, key: key_of(line.text), depth: 0, heading: 0 })
+    @entries.push(Entry { text: line.text, key: line.key, depth: 0, heading: 0 })
     return
   }
 
   parent = @parent_at(line.indent)
   if parent == 0 and not line.voters.is_empty() { fail Mistake.misplaced_votes }
 
-  position = @find_or_add(parent, line.text)
+  position = @find_or_add(parent, line)
   @entries[position].voters.extend(line.voters)
   @open.push(OpenEntry { indent: line.indent, position })
 }
@@ -133,11 +207,11 @@ fn Reader.parent_at(edit self, indent: Str) -> Int {
 }
 
 // A meeting often goes back to an earlier heading or cause, and then adds to the same bone.
-fn Reader.find_or_add(edit self, parent: Int, text: Str) -> Int {
+fn Reader.find_or_add(edit self, parent: Int, line: Line) -> Int {
   proved require 0 <= parent < @entries.size
   claim 1 <= result < @entries.size
 
-  key = key_of(text)
+  Line { text, key, .. } = line
   if @positions.get((parent, key)) is some(known) { return known }
 
   position = @entries.size
@@ -163,9 +237,10 @@ fn parse_line(source: Str) -> Line? {
   words = unicode.words(before)
   has_bullet = words.first() is some("-" | "*" | "•")
   text = words[Int(has_bullet)..].join(" ")
-  if key_of(text).is_empty() { fail Mistake.no_text }
+  key = key_of(text)
+  if key.is_empty() { fail Mistake.no_text }
 
-  Line { indent, text, voters: if bracketed is some(list) { parse_voters(list) } else { [] } }
+  Line { indent, text, key, voters: if bracketed is some(list) { parse_voters(list) } else { [] } }
 }
 
 // Reads what follows the opening bracket.

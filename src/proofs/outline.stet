@@ -1,0 +1,190 @@
+// Why `parse` holds every line, one line at a time.
+part of outline
+
+// The open entries that are indented less than the line stay open, and the line's own follows them.
+spec fn opens(before: [OpenEntry], line: Line, after: [OpenEntry]) -> Bool {
+  kept = after.size - 1
+  0 <= kept <= before.size
+    and (every level in 0..kept { after[level] == before[level] })
+    and after[kept].indent == line.indent
+    and every level, entry in before { (level < kept) == (entry.indent.size < line.indent.size) }
+}
+
+// The line's entry is at `position`, which may be new, and the other entries lose nothing.
+spec fn adds(before: [Entry], line: Line, position: Int, after: [Entry]) -> Bool {
+  0 <= position < after.size
+    and after[position].key == line.key
+    and (after.size == before.size
+      or (after.size == before.size + 1
+        and position == before.size
+        and after[position].text == line.text))
+    and (every at, entry in before {
+      after[at].key == entry.key
+        and after[at].text == entry.text
+        and every child in entry.children { after[at].children.has(child) }
+    })
+    and every at, entry in after {
+      every voter: Text {
+        entry.voters.has(voter)
+          == ((at < before.size and before[at].voters.has(voter))
+            or (at == position and line.voters.has(voter)))
+      }
+    }
+}
+
+spec fn innermost(open: [OpenEntry]) -> Int {
+  if open.size == 0 { 0 } else { open[open.size - 1].position }
+}
+
+spec fn is_step(before: Reader, found: Line?, after: Reader) -> Bool {
+  line = found else return identical(after, before)
+  adds(before.entries, line, innermost(after.open), after.entries)
+    and if before.entries.size == 0 {
+      after.open.size == 0
+    } else {
+      opens(before.open, line, after.open)
+        and after.entries[innermost(after.open[..after.open.size - 1])].children.has(
+          innermost(after.open)
+        )
+    }
+}
+
+spec fn position_of(found: Line?, reader: Reader) -> [Int] {
+  if found is none { [] } else { [innermost(reader.open)] }
+}
+
+// Every later line is indented more.
+spec fn is_open(lines: [Line], at: Int) -> Bool {
+  1 <= at < lines.size
+    and every later in at + 1..lines.size { lines[later].indent.size > lines[at].indent.size }
+}
+
+spec fn stands_for(entry: OpenEntry, lines: [Line], positions: [Int], at: Int) -> Bool {
+  is_open(lines, at)
+    and at < positions.size
+    and entry.indent == lines[at].indent
+    and entry.position == positions[at]
+}
+
+spec fn are_the_open_lines(open: [OpenEntry], lines: [Line], positions: [Int]) -> Bool {
+  (every entry in open {
+    any at in 1..lines.size { stands_for(entry, lines, positions, at) }
+  })
+    and every at in 1..lines.size {
+      if is_open(lines, at) {
+        any entry in open { stands_for(entry, lines, positions, at) }
+      }
+    }
+}
+
+spec fn has_read(reader: Reader, lines: [Line], positions: [Int]) -> Bool {
+  opaque
+  holds_every_line(reader.entries, lines, positions)
+    and adds_nothing(reader.entries, lines, positions)
+    and are_the_open_lines(reader.open, lines, positions)
+}
+
+proof fn reading(before: Reader, lines: [Line], positions: [Int], found: Line?, after: Reader) {
+  require has_read(before, lines, positions), is_step(before, found, after)
+  claim has_read(
+    after,
+    if found is some(line) { lines + [line] } else { lines },
+    positions + position_of(found, after),
+  )
+
+  line = found else return
+  position = innermost(after.open)
+  prove (lines.size == 0) == (before.entries.size == 0)
+  still_adds_nothing(before.entries, lines, positions, line, position, after.entries)
+  if lines.size == 0 { return }
+
+  still_open(before.open, lines, positions, line, after.open)
+  prove every above in 0..lines.size {
+    if explains(lines + [line], lines.size, above) {
+      positions[above] == innermost(after.open[..after.open.size - 1])
+    }
+  } by {
+    finds_the_parent(before, lines, positions, line, after.open, above)
+  }
+
+  still_holds(before.entries, lines, positions, line, position, after.entries)
+}
+
+proof fn still_holds(
+  before: [Entry],
+  lines: [Line],
+  positions: [Int],
+  line: Line,
+  position: Int,
+  after: [Entry],
+) {
+  require holds_every_line(before, lines, positions), adds(before, line, position, after)
+  require lines.size > 0, position > 0
+  require every above in 0..lines.size {
+    if explains(lines + [line], lines.size, above) {
+      after[positions[above]].children.has(position)
+    }
+  }
+
+  claim holds_every_line(after, lines + [line], positions + [position])
+
+  prove every at in 1..lines.size {
+    every above in 0..at {
+      explains(lines + [line], at, above) == explains(lines, at, above)
+    }
+  }
+}
+
+proof fn still_adds_nothing(
+  before: [Entry],
+  lines: [Line],
+  positions: [Int],
+  line: Line,
+  position: Int,
+  after: [Entry],
+) {
+  require adds_nothing(before, lines, positions), adds(before, line, position, after)
+  require every earlier in positions { 0 <= earlier < before.size }
+  claim adds_nothing(after, lines + [line], positions + [position])
+}
+
+proof fn still_open(
+  before: [OpenEntry],
+  lines: [Line],
+  positions: [Int],
+  line: Line,
+  after: [OpenEntry],
+) {
+  require lines.size > 0, positions.size == lines.size
+  require are_the_open_lines(before, lines, positions), opens(before, line, after)
+  claim are_the_open_lines(after, lines + [line], positions + [innermost(after)])
+
+  prove every at in 1..lines.size {
+    is_open(lines + [line], at) == (is_open(lines, at) and lines[at].indent.size < line.indent.size)
+  }
+
+  prove stands_for(
+    after[after.size - 1],
+    lines + [line],
+    positions + [innermost(after)],
+    lines.size,
+  )
+}
+
+proof fn finds_the_parent(
+  before: Reader,
+  lines: [Line],
+  positions: [Int],
+  line: Line,
+  after: [OpenEntry],
+  above: Int,
+) {
+  require positions.size == lines.size,
+    explains(lines + [line], lines.size, above),
+    positions[0] == 0
+  require are_the_open_lines(before.open, lines, positions), opens(before.open, line, after)
+  claim positions[above] == innermost(after[..after.size - 1])
+
+  prove every later in above + 1..lines.size { lines[later].indent.size >= line.indent.size }
+  prove above == 0 or is_open(lines, above)
+}
