@@ -1,3 +1,5 @@
+import ./samples { Meeting, notes_of, short_meeting }
+
 // Writes the tree on one line, as in "Late(People(Leave) Tools)".
 fn shape(notes: Str) -> Text { shape_at(parse(notes), 0) }
 
@@ -30,6 +32,45 @@ test "invisible characters and the style of an apostrophe don't make a new cause
   entries =
     parse("Late\nA\n Consul's diary [O'Neil]\n Consul’s \u{200b} dia\u{ad}ry [\u{200e}O’Neil]")
   expect entries.size == 3 and entries[2].voters == ["o'neil", "o'neil"]
+}
+
+table Indent | text: Str {
+  one        | " "
+  four       | "    "
+  tab        | "\t"
+  no_break   | "\u{a0}"
+}
+
+table Bullet | text: Str {
+  bare       | ""
+  dash       | "- "
+  star       | "* "
+  dot        | "•\t"
+}
+
+table Ending | text: Str {
+  lf         | "\n"
+  crlf       | " \r\n"
+  blank      | "\n\t\n"
+  comment    | "\n  // [aside\n"
+}
+
+// The claims on `parse` start from what each line says, and would allow it to refuse any notes.
+test "notes are accepted in any style, and mean the same" (
+  meeting: Meeting,
+  indents: [Indent; 3],
+  styles: [(Bullet, Ending); 4],
+) {
+  var notes = "Visas are late\n"
+  for index, mention in short_meeting(meeting) {
+    (bullet, ending) = styles[index % 4]
+    for level in 1..mention.path.size { notes.add(indents[level % 3].text) }
+    notes.add("{bullet.text}{mention.text}")
+    if not mention.voters.is_empty() { notes.add("[ {mention.voters.join(",").upper_ascii()} ]") }
+    notes.add(ending.text)
+  }
+
+  expect parse(notes) == parse(notes_of(meeting))
 }
 
 fn refusal(notes: [u8]) -> (Int, Mistake)? {
