@@ -39,6 +39,11 @@ test "a problem with no headings is still a fish" {
   expect svg.count("<line ") == 1 and svg.contains("id=\"head\"") and svg.contains("id=\"card-0\"")
 }
 
+test "cards are drawn over the ends of the lines" {
+  (_, from_first_card) = svg_of("Late\nA\n x\n  y\nB\n z").cut_text("id=\"card-")
+  expect from_first_card is some(rest) and not rest.contains("<line ")
+}
+
 test "the notes can't add markup" {
   svg = svg_of("</title><x>\n<x>\n R&D <x>")
   expect not svg.contains("<x>")

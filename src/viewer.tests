@@ -196,9 +196,45 @@ pub fn Figure.surrounds(self, inner: Figure) -> Bool {
   @contains(inner.points[0]) and not edges_are_within(self, inner, inner.radius + 2.0)
 }
 
+fn fill_of(markup: Str) -> Text { all_between(markup, " fill=\"#", "\"")[0] }
+
+fn luminance(color: Str) -> F64 {
+  [red, green, blue] = [0, 2, 4].map(at => {
+    level = F64(color[at..at + 2].parse_digits(16) else panic("not a color: {color}")) / 255.0
+    if level <= 0.04045 { level / 12.92 } else { ((level + 0.055) / 1.055).pow(2.4) }
+  }) else panic("a color has three parts")
+
+  0.2126 * red + 0.7152 * green + 0.0722 * blue
+}
+
+// The group's first shape is behind all of its words, apart from a number that follows its badge.
+// The least contrast is the one that WCAG asks for.
+fn expect_words_to_stand_out(markup: Str) {
+  elements = markup.lines()
+  for index, element in elements {
+    if not element.starts_with("<text") { continue }
+
+    is_on_badge = not badge_figures(elements[index - 1]).is_empty()
+    ground = luminance(fill_of(if is_on_badge { elements[index - 1] } else { markup })) + 0.05
+    letters = luminance(fill_of(element)) + 0.05
+    expect letters / ground >= 4.5 or ground / letters >= 4.5
+  }
+}
+
 // Each badge holds one number, and no other words overlap a badge or each other.
 pub fn expect_legible(markup: Str) {
+  expect_words_to_stand_out(markup)
   (lines, badges) = (text_figures(markup), badge_figures(markup))
+
+  // Other tests read words in the order of the file, so a paragraph's lines have to run down the
+  // page.
+  sizes = all_between(markup, " font-size=\"", "\"")
+  for index in 1..lines.size {
+    if sizes[index] == sizes[index - 1] {
+      expect lines[index].points[0].y > lines[index - 1].points[0].y
+    }
+  }
+
   for index, line in lines {
     expect not lines[..index].any(other => overlaps(line, other))
   }
