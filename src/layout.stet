@@ -70,13 +70,13 @@ fn grow(entries: [Entry], extents: [Extent], position: Int) -> Branch {
 
   entry = entries[position]
   children = entry.children.map(child => grow(entries, extents, child))
-  prove every index, child in children { is_grown(entries, extents, entry.children[index], child) }
 
   // Smaller bones all grow away from the spine, so that they slant the same way as their rib.
   sides = if entry.depth == 0 { ribs.choose_sides(children) } else { children.map(_ => Side.above) }
 
   var branch = Branch(position)
   for index, child in children {
+    // The children before this one are attached, each with all of its own bones.
     invariant is_growing(entries, extents, position, index, branch)
 
     spec before = branch

@@ -156,11 +156,12 @@ pub fn parse(input: [u8]) -> List<Entry> {
   spec var placed = Placement { positions: [] }
   for bytes in (input.strip_prefix("\u{feff}") else input).split('\n') {
     invariant 0 <= number <= rows.size and _rest.remaining() == rows[number..]
+
+    // The entries hold the lines so far, and the open ones are those that a line may still explain.
     invariant has_read(reader, rows[..number].filter_map(line_in), placed.positions)
 
     spec before = reader
     spec lines = rows[..number].filter_map(line_in)
-    prove bytes == rows[number]
     number += 1
     reader.read(bytes) catch mistake { fail BadLine { number, mistake } }
     proof reading(before, lines, placed.positions, line_in(bytes), reader)

@@ -135,6 +135,8 @@ pub fn Branch.attach(edit self, child: Branch, side: Side) {
   moving = child.turned(@bone, side)
   joint = slide(@pieces, moving, max(@length + stride, first_joint(moving)))
   joined = moving.map(piece => Piece { ..piece, area: piece.area.shifted(joint) })
+
+  // The child's pieces move together, so they stay joined, and its line now meets this one.
   prove every piece in joined {
     is_held(piece, joined) or (holder(piece) == @bone and meets_line(piece.area, joint))
   }

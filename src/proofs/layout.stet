@@ -51,11 +51,8 @@ proof fn attaching(
 
   depth = entries[bone].depth
   prove depth >= 0 and entries[child.bone].depth == depth + 1
-  prove every piece in before.pieces { has_piece(after.pieces, piece.bone, piece.role) }
-  prove every piece in child.pieces { has_piece(after.pieces, piece.bone, piece.role) }
   stays_complete(entries, before.pieces, after.pieces)
   stays_complete(entries, child.pieces, after.pieces)
-  prove every piece in after.pieces { is_complete(entries, after.pieces, piece.bone) }
   prove every piece in after.pieces { is_on_its_parent(entries, piece) }
   prove every piece in after.pieces { has_its_shape(entries, extents, piece, depth) }
 }
@@ -70,8 +67,6 @@ proof fn finishing(entries: [Entry], extents: [Extent], bone: Int, before: Branc
     and card.role == :card
     and has_its_shape(entries, extents, card, entries[bone].depth)
   claim is_grown(entries, extents, bone, after)
-
-  stays_complete(entries, before.pieces, after.pieces)
 }
 
 proof fn stays_complete(entries: [Entry], fewer: [Piece], more: [Piece]) {

@@ -94,18 +94,10 @@ proof fn reading(before: Reader, lines: [Line], positions: [Int], found: Line?, 
 
   line = found else return
   position = innermost(after.open)
-  prove (lines.size == 0) == (before.entries.size == 0)
   still_adds_nothing(before.entries, lines, positions, line, position, after.entries)
   if lines.size == 0 { return }
 
   still_open(before.open, lines, positions, line, after.open)
-  prove every above in 0..lines.size {
-    if explains(lines + [line], lines.size, above) {
-      positions[above] == innermost(after.open[..after.open.size - 1])
-    }
-  } by {
-    finds_the_parent(before, lines, positions, line, after.open, above)
-  }
 
   still_holds(before.entries, lines, positions, line, position, after.entries)
 }
@@ -127,12 +119,6 @@ proof fn still_holds(
   }
 
   claim holds_every_line(after, lines + [line], positions + [position])
-
-  prove every at in 1..lines.size {
-    every above in 0..at {
-      explains(lines + [line], at, above) == explains(lines, at, above)
-    }
-  }
 }
 
 proof fn still_adds_nothing(
@@ -158,33 +144,4 @@ proof fn still_open(
   require lines.size > 0, positions.size == lines.size
   require are_the_open_lines(before, lines, positions), opens(before, line, after)
   claim are_the_open_lines(after, lines + [line], positions + [innermost(after)])
-
-  prove every at in 1..lines.size {
-    is_open(lines + [line], at) == (is_open(lines, at) and lines[at].indent.size < line.indent.size)
-  }
-
-  prove stands_for(
-    after[after.size - 1],
-    lines + [line],
-    positions + [innermost(after)],
-    lines.size,
-  )
-}
-
-proof fn finds_the_parent(
-  before: Reader,
-  lines: [Line],
-  positions: [Int],
-  line: Line,
-  after: [OpenEntry],
-  above: Int,
-) {
-  require positions.size == lines.size,
-    explains(lines + [line], lines.size, above),
-    positions[0] == 0
-  require are_the_open_lines(before.open, lines, positions), opens(before.open, line, after)
-  claim positions[above] == innermost(after[..after.size - 1])
-
-  prove every later in above + 1..lines.size { lines[later].indent.size >= line.indent.size }
-  prove above == 0 or is_open(lines, above)
 }
