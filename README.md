@@ -39,30 +39,52 @@ or a file that can't be read, and 3 if the picture can't be written.
 
 ## What's proved
 
-These hold whenever the step in question finishes. That it never panics isn't proved.
+These hold whenever the step in question finishes. That it never panics isn't proved. The proofs
+start from what each line says (its indentation, words and voters), and stop where a line or a card
+is handed over to be written as SVG.
 
+- **The notes become a tree.** If they're accepted, each line has an entry, under that of the nearest
+  line above it that's indented less, or else under the problem. Each entry but the problem has one
+  parent, is one level deeper, and knows its heading. It has the words of its first line and the
+  voters of all its lines, and there are no other entries or voters.
 - **Bones keep to themselves.** In the layout, before it's slanted, a bone may touch only its own
   card, the bone it explains and its own smaller bones. All other bones and cards are at least 16
-  units apart.
-- **Nothing is left out or loose.** The layout has the spine, and each bone in it has its card and
-  all its smaller bones. Each card meets its bone, and each bone meets the one it explains.
-- **One number.** Every cause has one number, which no other cause has.
+  units apart. The head and the key aren't part of the layout.
+- **Nothing is left out or loose.** The layout has a bone and a card for every heading and for every
+  place of a cause, and each is handed over to be drawn. Each card meets its bone, and each bone
+  meets the one it explains.
+- **Bones alternate.** In the layout, the spine is level, a bone on a level one is upright, ready to
+  be slanted, and a bone on an upright one is level. No card is smaller than the size it was given.
+- **One number.** Every cause has one number, which no other cause has, and they run from 1 with no
+  gaps.
 - **Votes count once.** A cause's votes are the people who voted for it in any place, once each.
 - **Ties.** A cause is picked as best supported exactly when it has a vote and fewer than N causes
   have more. None is passed over for one with the same votes or fewer, and fewer than N are picked
   only if no other cause has a vote.
 - **Recurring causes.** A cause counts as recurring exactly when it's in two or more places, and as a
-  shared root exactly when it's under two or more headings and has no deeper cause anywhere.
+  shared root exactly when it's under two or more headings and has no deeper cause anywhere. Up to
+  six shared roots are all assigned different colors.
+- **Each card is its own.** The card that's drawn for a bone has the number, the votes and the kinds
+  of highlight of the cause that its entry lists, and was given that entry's words to wrap. The key
+  is given every cause, with the kinds of highlight that it has earned.
 
 ## What's only tested
 
-- Reading the notes, which includes deciding when two lines name the same cause or person.
-- Turning the layout and the counts into SVG. Tests read generated pictures back, measure which
-  strokes touch, check that bones alternate and words stay in their cards, and compare each card's
-  number, votes and highlights with a plain model.
+- Reading a single line, which includes deciding when two lines name the same cause or person, and
+  which notes are accepted or refused.
+- Wrapping words, sizing cards, slanting the layout and writing the SVG. Tests read pictures of
+  short and long meetings back, and measure them:
+  - Only the right strokes touch, and each bone is drawn once, in order, level or slanted by turns.
+  - Words stay inside their card, the head or the key, stand out from it, and have nothing over them.
+  - The head touches only the spine, the key touches no part of the fish, and all is on the page.
+  - Each card's words, number, votes and highlights match a plain model, and so do the key's words.
+    That includes numbering the causes in the order that they're first written.
+  - A shared root has the same color on each of its cards and in the key.
 - That with up to ten ribs, no other choice of sides packs them shorter. With more, it's a good
   choice but may not be the best.
+- The options, the exit codes, and that a mistake costs neither the notes nor an earlier picture.
 - Size. Time grows with the square of the number of causes: 10,000 take about a second, and 50,000
   about 16.
 
-The shape of the head, the fit of its words and the key's layout were checked by eye.
+The tests take each line of text to be as wide as the SVG says. That a viewer draws it so, and that
+the whole looks like a fish, were checked by eye.

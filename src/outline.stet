@@ -54,7 +54,7 @@ type Reader {
   }
 
 // The entry at `child` comes after its parent, one level deeper, and under the same heading.
-pub spec fn descends(entries: [Entry], parent: Int, child: Int) -> Bool {
+spec fn descends(entries: [Entry], parent: Int, child: Int) -> Bool {
   0 <= parent < child < entries.size
     and entries[child].depth == entries[parent].depth + 1
     and entries[child].heading == if parent == 0 { child } else { entries[parent].heading }
