@@ -31,6 +31,10 @@ ln -s notes link
 expect_exit 2 "$PROGRAM" notes --out link
 expect_text notes Late
 
+cp notes kept
+expect_exit 2 "$PROGRAM" --out notes < notes
+cmp notes kept
+
 printf 'Late\nPeople\n  Freeze [3]\n' > tally
 expect_exit 1 "$PROGRAM" tally
 expect_text err 'line 3: list the voters by name'
