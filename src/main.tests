@@ -1,5 +1,6 @@
 // These tests run the real main on a simulated machine.
 import server/scenarios { CommandResult, read_file, run_command, write_file }
+import ./samples { Meeting, notes_of }
 
 const notes = "Late\nPeople\n  Leave [Ana]\n    Freeze [Ana, Bo]\nTools\n  Freeze [Bo]\n"
 
@@ -56,5 +57,20 @@ test "neither the notes nor an earlier picture are lost to a mistake" with scena
     write_file("fish.svg", "earlier")
     expect run_command("-o fish.svg", input: "Late [Ana]").exit_code == 1
     expect read_file("fish.svg") == "earlier"
+  })
+}
+
+test "the notes outlive any run, however they're passed in" (meeting: Meeting) with scenarios {
+  source = each("notes", "./notes", "-", "")
+  out = each("notes", "./notes", "other", "new", "-")
+  with_tool(() => {
+    written = notes_of(meeting)
+    write_file("notes", written)
+
+    // Only its contents tell this file from the notes.
+    write_file("other", "x".repeat(written.size))
+    result = run_command("{source} --out {out}", input: written)
+    expect read_file("notes") == written
+    expect result.exit_code == if out.ends_with("notes") { 2 } else { 0 }
   })
 }
