@@ -37,4 +37,5 @@
 - A line's indentation has to extend that of the line above, or equal that of a line it follows on
   from, so tabs and spaces aren't interchangeable.
 - Shared roots take six colors in turn, so a seventh repeats the first. Their numbers still differ.
-- Nothing is written if the notes have a mistake, and `--out` may not name the file given as NOTES.
+- Nothing is written if the notes have a mistake, and `--out` may not name a file that holds exactly
+  the notes that were read, even if they came by standard input.

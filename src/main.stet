@@ -22,10 +22,13 @@ fn report_error(exit_code: u8, message: Str) -> u8 {
   io.report(exit_code, "fishbone: {system.unquoted_line(message)}")
 }
 
-fn would_replace_notes(options: Options) -> Bool {
-  notes = options.notes?.path() else return false
-  out = options.out?.path() else return false
-  io.is_same_file(notes, out)
+// Notes may come through a pipe, which doesn't say what file it read, so this compares contents.
+fn would_replace_notes(out: Path?, notes: [u8]) -> Bool {
+  if notes.is_empty() { return false }
+
+  path = out else return false
+  stat = io.stat(path) else return false
+  stat.kind is :file and stat.size == notes.size and io.read(path) == notes
 }
 
 fn main() -> u8 {
@@ -34,7 +37,10 @@ fn main() -> u8 {
     return report_error(2, "{e}")
   }
 
-  is_clash = would_replace_notes(options) catch e { return report_error(3, "{e}") }
+  is_clash = would_replace_notes(options.out?.path(), input) catch e {
+    return report_error(3, "{e}")
+  }
+
   if is_clash { return report_error(2, "--out would replace the notes") }
 
   entries = outline.parse(input) catch bad {
