@@ -34,6 +34,12 @@ test "invisible characters and the style of an apostrophe don't make a new cause
   expect entries.size == 3 and entries[2].voters == ["o'neil", "o'neil"]
 }
 
+test "an invisible character doesn't hide a line's indentation, bullet or comment" {
+  expect shape("Late\nA\n\u{200e}  b\n  \u{200b}  c") == "Late(A(b(c)))"
+  expect shape("Late\nA\n b\n \u{200e}- b") == "Late(A(b))"
+  expect shape("Late\nA\n\u{feff}// The second day\nB") == "Late(A B)"
+}
+
 table Indent | text: Str {
   one        | " "
   four       | "    "
