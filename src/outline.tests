@@ -61,22 +61,46 @@ table Ending | text: Str {
   comment    | "\n  // [aside\n"
 }
 
-// The claims on `parse` start from what each line says, and would allow it to refuse any notes.
-test "notes are accepted in any style, and mean the same" (
-  meeting: Meeting,
-  indents: [Indent; 3],
-  styles: [(Bullet, Ending); 4],
-) {
+data Style { indents: [Indent; 3], lines: [(Bullet, Ending); 4] }
+
+fn notes_in(style: Style, meeting: Meeting) -> Text {
   var notes = "Visas are late\n"
   for index, mention in short_meeting(meeting) {
-    (bullet, ending) = styles[index % 4]
-    for level in 1..mention.path.size { notes.add(indents[level % 3].text) }
+    (bullet, ending) = style.lines[index % 4]
+    for level in 1..mention.path.size { notes.add(style.indents[level % 3].text) }
     notes.add("{bullet.text}{mention.text}")
     if not mention.voters.is_empty() { notes.add("[ {mention.voters.join(",").upper_ascii()} ]") }
     notes.add(ending.text)
   }
 
-  expect parse(notes) == parse(notes_of(meeting))
+  notes
+}
+
+// The claims on `parse` start from what each line says, and would allow it to refuse any notes.
+test "notes are accepted in any style, and mean the same" (meeting: Meeting, style: Style) {
+  expect parse(notes_in(style, meeting)) == parse(notes_of(meeting))
+}
+
+table Invisible   | text: Str {
+  zero_width      | "\u{200b}"
+  direction_mark  | "\u{200e}"
+  byte_order_mark | "\u{feff}"
+  soft_hyphen     | "\u{ad}"
+  variation       | "\u{fe0f}"
+}
+
+// All but the spelling on the cards.
+fn meaning(notes: Str) -> List<Entry> { parse(notes).map(entry => Entry { ..entry, text: "" }) }
+
+test "invisible characters change nothing, wherever they are" (
+  meeting: Meeting,
+  style: Style,
+  pasted: [Invisible?; 7],
+) {
+  notes = notes_in(style, meeting)
+  var littered = ""
+  for at, c in notes.char_list() { littered.add("{c}{pasted[at % 7]?.text else ""}") }
+  expect meaning(littered) == meaning(notes)
 }
 
 fn refusal(notes: [u8]) -> (Int, Mistake)? {
