@@ -24,6 +24,7 @@
 - Two causes, headings or voters are the same if they differ only in case, spacing, invisible
   characters, the style of an apostrophe, or how an accent was typed. Each card keeps its own
   spelling, and the key uses the first.
+- Invisible characters never change what a line means, even in its indentation or beside its bullet.
 - A line that's repeated under the same parent adds to the same bone, and isn't a second place.
 - A cause may be listed under itself, as in a vicious circle. It then recurs, and isn't a root.
 - Causes are numbered from 1 in the order that they're first written. Headings have no numbers.

@@ -225,8 +225,9 @@ fn Reader.find_or_add(edit self, parent: Int, line: Line) -> Int {
 
 // Returns none for a blank line or a comment.
 fn parse_line(source: Str) -> Line? {
-  (indent, _) = unicode.split_prefix_where(source, c => c.is_space())
-  content = unicode.trim(source)
+  seen = visible(source)
+  (indent, _) = unicode.split_prefix_where(seen, c => c.is_space())
+  content = unicode.trim(seen)
   if content.is_empty() or content.starts_with("//") { return none }
   if content.char_list().any(c => unicode.category(c) is :control and c != '\t') {
     fail Mistake.control_char
@@ -235,8 +236,9 @@ fn parse_line(source: Str) -> Line? {
   (before, bracketed) = content.cut('[')
   if before.contains("]") { fail Mistake.bad_brackets }
 
-  words = unicode.words(before)
-  has_bullet = words.first() is some("-" | "*" | "•")
+  // The words keep their own invisible characters, which join letters and emoji.
+  words = unicode.words(source.cut('[').0).filter(word => not visible(word).is_empty())
+  has_bullet = unicode.words(before).first() is some("-" | "*" | "•")
   text = words[Int(has_bullet)..].join(" ")
   key = key_of(text)
   if key.is_empty() { fail Mistake.no_text }
@@ -258,13 +260,17 @@ fn parse_voters(bracketed: Str) -> List<Text> {
   })
 }
 
-// Pasted text brings invisible characters and curly apostrophes, which would otherwise split one
-// cause into two that look the same.
+// Curly apostrophes would otherwise split one cause into two that look the same.
 fn key_of(text: Str) -> Text {
-  var visible = ""
+  unicode.name_key(unicode.words(visible(text).replace("’", "'")).join(" "))
+}
+
+// Pasted text brings invisible characters, and notes have to mean what they seem to.
+fn visible(text: Str) -> Text {
+  var seen = ""
   for c in text.chars {
-    if not unicode.is_default_ignorable(c) { visible.push_char(c) }
+    if not unicode.is_default_ignorable(c) { seen.push_char(c) }
   }
 
-  unicode.name_key(unicode.words(visible.replace("’", "'")).join(" "))
+  seen
 }

@@ -38,6 +38,12 @@ test "an invisible character doesn't hide a line's indentation, bullet or commen
   expect shape("Late\nA\n\u{200e}  b\n  \u{200b}  c") == "Late(A(b(c)))"
   expect shape("Late\nA\n b\n \u{200e}- b") == "Late(A(b))"
   expect shape("Late\nA\n\u{feff}// The second day\nB") == "Late(A B)"
+  expect shape("Late\nA\n  \u{200b}") == "Late(A)"
+}
+
+test "words keep the invisible characters that shape them" {
+  text = each("می\u{200c}شود", "Scanner ⚠\u{fe0f}")
+  expect parse("Late\nA\n - {text} [Ana]")[2].text == text
 }
 
 table Indent | text: Str {
@@ -115,7 +121,7 @@ test refusal {
   "Late\nA\u{1b}[0m"       => (2, :control_char)
   "Late\rA\r b"            => (1, :control_char)
   "Late\nA\n  [Ana]"       => (3, :no_text)
-  "Late\nA\n  \u{200b}"    => (3, :no_text)
+  "Late\nA\n - \u{200b}"   => (3, :no_text)
   "Late\nA\n  -"           => (3, :no_text)
   "Late\nA\n    b\n  c"    => (4, :bad_indent)
   "Late\nA\n\tb\n    c"    => (4, :bad_indent)
