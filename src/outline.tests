@@ -120,6 +120,9 @@ test refusal {
   [65, 10, 255]            => (2, :not_utf8)
   "Late\nA\u{1b}[0m"       => (2, :control_char)
   "Late\rA\r b"            => (1, :control_char)
+  "Late\nA\n b\u{2028} c"  => (3, :control_char)
+  "Late\nA\n// b\r c"      => (3, :control_char)
+  "Late\nA\n\u{c}B"        => (3, :control_char)
   "Late\nA\n  [Ana]"       => (3, :no_text)
   "Late\nA\n - \u{200b}"   => (3, :no_text)
   "Late\nA\n  -"           => (3, :no_text)
