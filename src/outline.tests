@@ -109,6 +109,19 @@ test "invisible characters change nothing, wherever they are" (
   expect meaning(littered) == meaning(notes)
 }
 
+// With LF, these are all the line breaks that Unicode has.
+test "any other line break is refused, unless the line ends there anyway" {
+  line_break = each("\r", "\u{b}", "\u{c}", "\u{85}", "\u{2028}", "\u{2029}")
+  notes = "Late\nA\n// aside\n - b [Ana, Bo]\n  c d\n\nE\n"
+  at = each(0..=notes.size)
+  broken = "{notes[..at]}{line_break}{notes[at..]}"
+  if notes[at..].starts_with("\n") or at == notes.size {
+    expect parse(broken) == parse(notes)
+  } else {
+    expect refusal(broken) == (notes[..at].count("\n") + 1, :control_char)
+  }
+}
+
 fn refusal(notes: [u8]) -> (Int, Mistake)? {
   _ = parse(notes) catch bad { return (bad.number, bad.mistake) }
   none
