@@ -37,6 +37,8 @@
 - Square brackets are only for voters. A bullet is `-`, `*` or `•`, followed by a space.
 - A line's indentation has to extend that of the line above, or equal that of a line it follows on
   from, so tabs and spaces aren't interchangeable.
+- Lines end with LF or CR LF. Any other line break, or a control character other than a tab, is
+  refused, even in a comment. White space at the end of a line is ignored, whatever its kind.
 - Shared roots take six colors in turn, so a seventh repeats the first. Their numbers still differ.
 - Nothing is written if the notes have a mistake, and `--out` may not name a file that holds exactly
   the notes that were read, even if they came by standard input.

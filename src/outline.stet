@@ -17,7 +17,7 @@ pub data Entry {
 
 pub table Mistake | advice: Str {
   not_utf8        | "the text isn't UTF-8"
-  control_char    | "the line has a control character"
+  control_char    | "the line has a control character, or a line break other than LF or CR LF"
   no_problem      | "expected the problem on the first line"
   no_text         | "expected some words"
   bad_indent      | "the indentation matches no line above it (check for a mix of tabs and spaces)"
@@ -228,10 +228,9 @@ fn parse_line(source: Str) -> Line? {
   seen = visible(source)
   (indent, _) = unicode.split_prefix_where(seen, c => c.is_space())
   content = unicode.trim(seen)
-  if content.is_empty() or content.starts_with("//") { return none }
-  if content.char_list().any(c => unicode.category(c) is :control and c != '\t') {
-    fail Mistake.control_char
-  }
+  if content.is_empty() { return none }
+  if (indent + content).char_list().any(is_control) { fail Mistake.control_char }
+  if content.starts_with("//") { return none }
 
   (before, bracketed) = content.cut('[')
   if before.contains("]") { fail Mistake.bad_brackets }
@@ -244,6 +243,11 @@ fn parse_line(source: Str) -> Line? {
   if key.is_empty() { fail Mistake.no_text }
 
   Line { indent, text, key, voters: if bracketed is some(list) { parse_voters(list) } else { [] } }
+}
+
+// This includes the line breaks other than LF, where an editor would show two lines and not one.
+fn is_control(c: Char) -> Bool {
+  c != '\t' and unicode.category(c) is :control | :line_separator | :paragraph_separator
 }
 
 // Reads what follows the opening bracket.
