@@ -148,6 +148,9 @@ test refusal {
   "Late\nA\n b [Ana] [Bo]" => (3, :bad_brackets)
   "Late\nA\n b [Ana,,Bo]"  => (3, :empty_voter)
   "Late\nA\n b [5]"        => (3, :numeric_voter)
+  "Late\nA\n b [5 votes]"  => (3, :numeric_voter)
+  "Late\nA\n b [٥]"        => (3, :numeric_voter)
+  "Late\nA\n b [|||||]"    => (3, :numeric_voter)
   "Late [Ana]"             => (1, :misplaced_votes)
   "Late\nA [Ana]"          => (2, :misplaced_votes)
 }
