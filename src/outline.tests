@@ -127,6 +127,18 @@ fn refusal(notes: [u8]) -> (Int, Mistake)? {
   none
 }
 
+test "a tally is never taken for a voter" {
+  count = each("5", "2.5", "1 000", "99999999999999999999", "٥", "５", "⑤")
+  tally = each(count, "{count}x", "{count} votes", "{count}票", "|||", "***", "✓✓", "👍👍")
+  before = each("", "+", "#", "×", "Ana, ")
+  expect refusal("Late\nA\n b [{before}{tally}]") == (3, :numeric_voter)
+}
+
+test "a name may be in any script, and have digits and punctuation" {
+  name = each("é", "علي", "王", "प्रिया", "desk 4", "a1", "'t hart", "@ana", "j.-p. li (hr)")
+  expect parse("Late\nA\n b [{name}]")[2].voters == [name]
+}
+
 test refusal {
   ""                       => (1, :no_problem)
   "\n// nothing\n"         => (1, :no_problem)
