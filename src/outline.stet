@@ -259,9 +259,16 @@ fn parse_voters(bracketed: Str) -> List<Text> {
   list.split(',').map(written => {
     name = key_of(written)
     if name.is_empty() { fail Mistake.empty_voter }
-    if name.to_int() is not none { fail Mistake.numeric_voter }
+    if is_tally(name) { fail Mistake.numeric_voter }
     name
   })
+}
+
+// A name has a letter before any digit, as "Desk 4" has, and "4 votes" and "||||" haven't.
+fn is_tally(voter: Str) -> Bool {
+  (lead, rest) = unicode.split_prefix_where(voter, c => not unicode.is_letter(c))
+  rest.is_empty()
+    or lead.char_list().any(c => unicode.category(c) is :decimal_number | :other_number)
 }
 
 // Curly apostrophes would otherwise split one cause into two that look the same.
