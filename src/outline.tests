@@ -67,15 +67,28 @@ table Ending | text: Str {
   comment    | "\n  // [aside\n"
 }
 
-data Style { indents: [Indent; 3], lines: [(Bullet, Ending); 4] }
+table Separator    | text: Str {
+  comma            | ","
+  semicolon        | "; "
+  arabic_comma     | "، "
+  arabic_semicolon | "؛ "
+  wide_comma       | "，"
+  wide_semicolon   | "；"
+  list_comma       | "、"
+}
+
+data Style { indents: [Indent; 3], lines: [(Bullet, Separator, Ending); 4] }
 
 fn notes_in(style: Style, meeting: Meeting) -> Text {
   var notes = "Visas are late\n"
   for index, mention in short_meeting(meeting) {
-    (bullet, ending) = style.lines[index % 4]
+    (bullet, separator, ending) = style.lines[index % 4]
     for level in 1..mention.path.size { notes.add(style.indents[level % 3].text) }
     notes.add("{bullet.text}{mention.text}")
-    if not mention.voters.is_empty() { notes.add("[ {mention.voters.join(",").upper_ascii()} ]") }
+    if not mention.voters.is_empty() {
+      notes.add("[ {mention.voters.join(separator.text).upper_ascii()} ]")
+    }
+
     notes.add(ending.text)
   }
 
