@@ -34,6 +34,7 @@
   the problem or a heading are refused. A person may vote for any number of causes.
 - Every place of a recurring cause shows its whole count of votes.
 - `--top 0` highlights nothing for its votes.
+- Voters are parted by commas or semicolons, including the Arabic and East Asian ones.
 - A voter's name has a letter before any digit. Anything else is refused as a tally.
 - Square brackets are only for voters. A bullet is `-`, `*` or `•`, followed by a space.
 - A line's indentation has to extend that of the line above, or equal that of a line it follows on

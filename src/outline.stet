@@ -256,13 +256,16 @@ fn parse_voters(bracketed: Str) -> List<Text> {
   if list.contains("[") or list.contains("]") { fail Mistake.bad_brackets }
   if unicode.trim(list).is_empty() { return [] }
 
-  list.split(',').map(written => {
+  unicode.split_where(list, is_separator).map(written => {
     name = key_of(written)
     if name.is_empty() { fail Mistake.empty_voter }
     if is_tally(name) { fail Mistake.numeric_voter }
     name
   })
 }
+
+// The commas and semicolons of Latin, Arabic and East Asian keyboards.
+fn is_separator(c: Char) -> Bool { c is ',' | ';' | '،' | '؛' | '，' | '；' | '、' }
 
 // A name has a letter before any digit, as "Desk 4" has, and "4 votes" and "||||" haven't.
 fn is_tally(voter: Str) -> Bool {
