@@ -46,6 +46,12 @@ test "words keep the invisible characters that shape them" {
   expect parse("Late\nA\n - {text} [Ana]")[2].text == text
 }
 
+test "every style of apostrophe names the same heading, cause and voter" {
+  notes = "Late\nConsul's office\n 'Urgent' files [Sa'id]"
+  mark = each("’", "‘", "‛", "ʼ", "ʻ", "´", "`", "′", "＇")
+  expect meaning(notes.replace("'", mark)) == meaning(notes)
+}
+
 table Indent | text: Str {
   one        | " "
   four       | "    "
