@@ -274,9 +274,12 @@ fn is_tally(voter: Str) -> Bool {
     or lead.char_list().any(c => unicode.category(c) is :decimal_number | :other_number)
 }
 
-// Curly apostrophes would otherwise split one cause into two that look the same.
+// Keyboards and word processors differ in their apostrophes, which would otherwise split one cause
+// into two that look the same.
 fn key_of(text: Str) -> Text {
-  unicode.name_key(unicode.words(visible(text).replace("’", "'")).join(" "))
+  var plain = visible(text)
+  for mark in "’‘‛ʼʻ´`′＇".chars { plain = plain.replace("{mark}", "'") }
+  unicode.name_key(unicode.words(plain).join(" "))
 }
 
 // Pasted text brings invisible characters, and notes have to mean what they seem to.
