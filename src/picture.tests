@@ -53,6 +53,11 @@ test "the notes can't add markup" {
 // The tests below read the shapes back out of the SVG, and measure them as a viewer would draw
 // them.
 
+test "the fourth why has a smaller bone than the third" {
+  svg = svg_of("Late\nA\n first\n  second\n   third\n    fourth")
+  expect line_figure(svg, 5).radius < line_figure(svg, 4).radius
+}
+
 fn expect_only_family_touches(notes: Str) {
   entries = outline.parse(notes)
   svg = svg_of(notes)
