@@ -228,3 +228,21 @@ test "the first rib is above the spine, and bones keep their order from the base
   expect_bones_in_order(notes_of(meeting))
   expect_bones_in_order(notes_from(long_meeting(seed)))
 }
+
+fn expect_ever_smaller_bones(notes: Str) {
+  svg = svg_of(notes)
+  for bone, entry in outline.parse(notes) {
+    radius = line_figure(svg, bone).radius
+    for child in entry.children { expect 0.5 <= line_figure(svg, child).radius < radius }
+  }
+}
+
+test "each bone is thinner than the one it explains, and at least a pixel thick" (
+  meeting: Meeting,
+) {
+  expect_ever_smaller_bones(notes_of(meeting))
+}
+
+test "bones keep getting thinner down a long chain" {
+  expect_ever_smaller_bones(List.filled_by(100, n => "{" ".repeat(n)}Step {n}").join("\n"))
+}
