@@ -112,7 +112,7 @@ fn draw_line(piece: Piece, depth: Int) -> Html {
     1 => 6.0
     2 => 3.5
     3 => 2.5
-    else => 1.75
+    else => 1.0 + 0.75 / F64(depth - 3)  // Ever thinner, but never less than a pixel.
   }
 
   """
