@@ -2,7 +2,7 @@ import ./model
 import ./samples { Meeting, Mention, long_meeting, notes_from, notes_of, short_meeting }
 import ./viewer {
   Figure, all_between, card_figure, group, line_figure, look_of, number_in, numbers_in, overlaps,
-  touches, unbroken, words_in,
+  touches, unbroken, words_from_the_right, words_in,
 }
 
 fn svg_of(notes: Str) -> Text { draw(outline.parse(notes), 3) }
@@ -48,6 +48,10 @@ test "the notes can't add markup" {
   svg = svg_of("</title><x>\n<x>\n R&D <x>")
   expect not svg.contains("<x>")
   expect words_in(group(svg, "card-2")) == "1 R&amp;D &lt;x&gt;"
+}
+
+test "an Arabic cause with a Latin word in it reads from the right" {
+  expect words_from_the_right(group(svg_of("Late\nA\n نظام VIS معطل"), "card-2")) == "نظامVISمعطل"
 }
 
 // The tests below read the shapes back out of the SVG, and measure them as a viewer would draw

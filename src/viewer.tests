@@ -23,6 +23,13 @@ pub fn unbroken(words: Str) -> Text {
   plain
 }
 
+// Returns the words that a viewer lays out from right to left as a whole, with no spaces. It takes
+// each line by itself, and goes from left to right except inside a right-to-left isolate.
+pub fn words_from_the_right(markup: Str) -> Text {
+  lines = all_between(markup, "<text ", "</text>")
+  unbroken(lines.flat_map(line => all_between(line, "\u{2067}", "\u{2069}")).join(""))
+}
+
 // Describes a card by how it's drawn.
 pub fn look_of(card: Str) -> Text {
   var looks = List<Text>()
