@@ -250,3 +250,21 @@ test "each bone is thinner than the one it explains, and at least a pixel thick"
 test "bones keep getting thinner down a long chain" {
   expect_ever_smaller_bones(List.filled_by(100, n => "{" ".repeat(n)}Step {n}").join("\n"))
 }
+
+test "words run the way that their first letter does, on every line of the head, cards and key" {
+  (start, is_from_the_right) = each(
+    ("نظام", true),
+    ("(2) אתר", true),
+    ("ވިސާ", true),
+    ("Visa", false),
+    ("٢ Визы", false),
+    ("签证", false),
+  )
+  text = start + each(" VIS معطل!", " PDF", "ـ").repeat(each(0, 1, 5, 40))
+  svg = svg_of("{text}\n{text}\n {text} [Ana]\nB\n {text}")
+  expected = if is_from_the_right { unbroken(text) } else { "" }
+  for id in ["head", "card-1", "card-2"] { expect words_from_the_right(group(svg, id)) == expected }
+
+  // The key has the cause in two columns, and its heading once.
+  expect words_from_the_right(group(svg, "key")) == expected.repeat(3)
+}
