@@ -31,6 +31,7 @@
 - Ribs keep their order, starting at the head, and the first is above the spine. On any bone, the
   first cause is nearest its base.
 - A deeper bone is smaller in its thickness. Its length is whatever its own causes need.
+- Words run from the right if their first letter is in Arabic, Hebrew or a script like them.
 - A vote counts only for the cause that it's beside, and not for what that cause explains. Votes on
   the problem or a heading are refused. A person may vote for any number of causes.
 - Every place of a recurring cause shows its whole count of votes.

@@ -2,6 +2,7 @@
 import markup
 import ./canvas { Point, ink }
 import ./causes { Cause }
+import ./direction
 import ./lettering { Font }
 import ./marks { Marks }
 import ./outline { Entry }
@@ -38,7 +39,10 @@ fn columns(entries: [Entry], all: [Cause], all_marks: [Marks]) -> List<Column> {
   var best = List<Row>(), roots = List<Row>(), repeats = List<Row>()
   for cause in all.sorted_by(cause => -cause.votes()) {
     row = Row { cause, marks: all_marks[cause.number - 1], detail: "" }
-    headings = cause.headings.keys().sorted().map(heading => entries[heading].text).join(" · ")
+    headings = cause.headings.keys()
+      .sorted()
+      .map(heading => direction.marked(entries[heading].text))
+      .join(" · ")
     if row.marks.is_best {
       best.push(Row { ..row, detail: cause.votes().with_noun("vote", "votes") })
     }

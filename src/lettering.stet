@@ -1,6 +1,7 @@
 // Measures and wraps text. An SVG can't ask its viewer how wide a font is, so this assumes
 // Helvetica or Arial, and the drawing tells the viewer to fit each line to the width found here.
 import unicode
+import ./direction
 
 pub data Font { size: Int, is_bold: Bool = false }
 
@@ -25,7 +26,7 @@ pub fn Font.line(self, text: Str) -> Line { Line { text, width: @scaled(thousand
 // Breaks at spaces, and inside a word only if it's wider than `max_width`. The lines are made as
 // even as they can be without adding one.
 pub fn Font.wrap(self, text: Str, max_width: Int) -> Paragraph {
-  chunks = unicode.words(text).flat_map(word => @chunks_of(word, max_width))
+  chunks = unicode.words(direction.marked(text)).flat_map(word => @chunks_of(word, max_width))
   fewest = @fill(chunks, max_width).size
   var too_narrow = 0, enough = max_width
   while enough - too_narrow > 1 {
@@ -33,7 +34,8 @@ pub fn Font.wrap(self, text: Str, max_width: Int) -> Paragraph {
     if @fill(chunks, middle).size == fewest { enough = middle } else { too_narrow = middle }
   }
 
-  Paragraph { lines: @fill(chunks, enough).map(line => @line(line)), font: self }
+  lines = direction.carried_over(@fill(chunks, enough))
+  Paragraph { lines: lines.map(line => @line(line)), font: self }
 }
 
 pub fn Paragraph.width(self) -> Int { @lines.map(line => line.width).max() else 0 }
