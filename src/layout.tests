@@ -46,3 +46,9 @@ test "two headings go on opposite sides, and take their causes with them" {
   expect [1, 2, 3, 4, 5, 6].map(bone => area_of(pieces, bone, true).y0.sign())
     == [1, 1, 1, -1, -1, -1]
 }
+
+test "the sides are chosen for the ribs as they are, and in their order" {
+  entries = outline.parse("Late\nA\nB\nC\nD")
+  pieces = lay_out(entries, [60, 400, 60, 60, 60].map(width => Extent { width, height: 30 }))
+  expect [1, 2, 3, 4].map(bone => area_of(pieces, bone, true).y0.sign()) == [1, -1, -1, -1]
+}

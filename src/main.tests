@@ -40,6 +40,14 @@ test "--top sets how many causes are highlighted" with scenarios {
   })
 }
 
+test "three causes are highlighted by default" with scenarios {
+  with_tool(() => {
+    ranked = "Late\nA\n w [a]\n x [a, b]\n y [a, b, c]\n z [a, b, c, d]"
+    (fish, _) = run_command("", input: ranked).stdout.cut_text("id=\"key\"")
+    expect fish.count("#ffd866") == 3
+  })
+}
+
 test "--out saves what would have been printed" with scenarios {
   with_tool(() => {
     expect run_command("notes --out fish.svg") == CommandResult {}

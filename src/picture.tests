@@ -29,6 +29,13 @@ test "the key lists the highlighted causes, with the most votes first" {
       + "Other causes that recur 2 y 2 places, under A · B"
 }
 
+test "each sample in the key looks like the cards that its column lists" {
+  key_markup = group(svg_of("Late\nA\n x [Ana]\n y\n  z\nB\n x\n y"), "key")
+  samples_drawn = all_between(key_markup, "<polygon", "/>")
+  expect samples_drawn.map(sample => (look_of(sample), number_in(sample, "stroke-width")))
+    == [("gold", 1.0), ("", 3.0), ("dashed", 2.0)]
+}
+
 test "the key leaves out what isn't in the picture" {
   expect words_in(group(svg_of("Late\nA\n x [Ana]"), "key")) == "Best supported 1 x 1 vote"
   expect not svg_of("Late\nA\n x").contains("id=\"key\"")
@@ -122,6 +129,33 @@ const visas: [u8] = embed "../examples/visas.txt"
 test "the example's bones touch only their own family, and its words are inside their cards" {
   expect_only_family_touches(visas.utf8_lossy())
   expect_everything_in_its_place(visas.utf8_lossy())
+}
+
+test "the picture is an SVG with a title, and a background that's behind everything" {
+  svg = svg_of(visas.utf8_lossy())
+  [root, title, background, ..] = svg.lines() else panic("an SVG has several lines")
+  expect root.starts_with("<svg xmlns=\"http://www.w3.org/2000/svg\" ")
+  expect title == "<title>Visa applications are decided late</title>"
+  expect background.starts_with("<rect ")
+
+  // The other tests measure the bones and the groups, so there mustn't be anything else.
+  outside_groups = all_between(svg, "</g>\n", "<g ").join("")
+  expect outside_groups == "</svg>\n"
+  expect svg.cut_text("<g ").0.lines()[3..].all(line => line.starts_with("<line id=\"bone-"))
+
+  // They also take each line of text to be as wide as it says.
+  expect svg.count("<text ") == svg.count(" lengthAdjust=\"spacingAndGlyphs\"")
+}
+
+test "bones and the borders of recurring causes stand out from the background" {
+  svg = svg_of(notes_from(long_meeting(0)))
+  background = all_between(svg, "<rect", "/>")[0]
+  borders =
+    all_between(svg, "<polygon", "/>").filter(shape => number_in(shape, "stroke-width") > 1.0)
+  expect borders.any(border => look_of(border).contains("dashed"))
+  for shape in all_between(svg, "<line", "/>") + borders {
+    expect viewer.stands_out(shape, background)
+  }
 }
 
 test "as drawn, a bone touches only its parent and its children" (meeting: Meeting) {

@@ -214,6 +214,12 @@ fn luminance(color: Str) -> F64 {
   0.2126 * red + 0.7152 * green + 0.0722 * blue
 }
 
+// The least contrast is the one that WCAG asks of lines and shapes.
+pub fn stands_out(shape: Str, ground: Str) -> Bool {
+  stroke = luminance(all_between(shape, " stroke=\"#", "\"")[0]) + 0.05
+  (luminance(fill_of(ground)) + 0.05) / stroke >= 3.0
+}
+
 // The group's first shape is behind all of its words, apart from a number that follows its badge.
 // The least contrast is the one that WCAG asks for.
 fn expect_words_to_stand_out(markup: Str) {
