@@ -52,7 +52,12 @@ pub fn lay_out(entries: [Entry], extents: [Extent]) -> List<Piece> {
 
   claim is_complete(entries, result, 0)
   claim every piece in result { is_complete(entries, result, piece.bone) }
-  claim every piece in result { piece.bone == 0 or is_on_its_parent(entries, piece) }
+
+  // The spine explains nothing, so it names itself as its parent.
+  claim every piece in result {
+    (piece.bone == 0 and piece.role == :line(0)) or is_on_its_parent(entries, piece)
+  }
+
   claim every piece in result { has_its_shape(entries, extents, piece, 0) }
   claim every bone in 0..entries.size { is_complete(entries, result, bone) }
 

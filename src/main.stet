@@ -32,6 +32,11 @@ fn would_replace_notes(out: Path?, notes: [u8]) -> Bool {
 }
 
 fn main() -> u8 {
+  // Nothing is written until the notes are known to be sound, and to be safe from it.
+  claim before io.save_or_print(out, _) {
+    any outline.parse(notes) returned _ { would_replace_notes(out, notes) returned false }
+  }
+
   options = cli.read<Options>("fishbone") catch e { return cli.report(e) }
   input = io.reader_or_stdin(options.notes?.path()).read_all() catch e {
     return report_error(2, "{e}")

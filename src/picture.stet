@@ -20,7 +20,8 @@ data Bounds { left: Int, right: Int, top: Int, bottom: Int }
 spec fn is_card_of(card: Card, entry: Entry, by_key: Map<Text, Cause>, top: Int) -> Bool {
   match card {
     :heading(_) => entry.depth == 1 and card == cards.for_heading(entry.text)
-    :cause(_, tags) => by_key.get(entry.key) is some(cause)
+    :cause(_, tags) => entry.depth >= 2
+      and by_key.get(entry.key) is some(cause)
       and card == cards.for_cause(entry.text, entry.depth, cause, tags.marks)
       and cards.are_tags_of(tags, cause)
       and marks.are_earned(tags.marks, cause, by_key.values(), top)
@@ -42,6 +43,7 @@ pub fn draw(entries: [Entry], top: Top) -> Text {
     any draw_line(piece, _) returned _ { piece.bone == bone }
   }
 
+  claim key.draw called
   claim before key.draw(_, listed, listed_marks) {
     identical(listed, causes.gather(entries).values()) and every cause in listed {
       marks.are_earned(listed_marks[cause.number - 1], cause, listed, top)
