@@ -4,11 +4,19 @@
 - **What is a vote?** SPEC.md doesn't say. Here a vote is a person's name beside a cause, so that
   "count once" has an exact meaning when two places list different votes: each person counts once.
   Anonymous tallies such as `[5]` are refused, since nobody could tell whether two of them overlap.
+  But `[x5]`, `[Ana x2]` and `[Ana and Bo]` can't be told from names, and each counts as one person.
+  A list of those present, with any other name refused, would catch them.
+- **When are two wordings one cause?** Here, only as the first of the other rules says. A full stop,
+  curly double quotes, a dash for a hyphen, a list number such as `1.`, a bullet such as `◦`, or the
+  Turkish capitals in `IŞIK` for `Işık` make a second cause, or a second voter. Looser matching would
+  join those, but could join some that really differ.
 - **Is a tie at no votes a tie at the cutoff?** Here it isn't. If fewer causes have votes than
   `--top` asks for, the rest stay plain, or else one vote could light up the whole fish.
 - **What is a root cause?** Here it's a cause that has no deeper cause in any place where it's listed.
   It turns up under a heading only if it's written there, and not just because a cause that it
   explains elsewhere is.
+- **Are six colors enough for shared roots?** Here they take six in turn, so a seventh repeats the
+  first, and only their numbers tell them apart. More colors would be harder to tell apart by eye.
 
 ## Rules that must always hold
 1. A cause touches only the bone it explains and its own smaller bones. Nothing else crosses or
@@ -43,6 +51,5 @@
   from, so tabs and spaces aren't interchangeable.
 - Lines end with LF or CR LF. Any other line break, or a control character other than a tab, is
   refused, even in a comment. White space at the end of a line is ignored, whatever its kind.
-- Shared roots take six colors in turn, so a seventh repeats the first. Their numbers still differ.
 - Nothing is written if the notes have a mistake, and `--out` may not name a file that holds exactly
   the notes that were read, even if they came by standard input.

@@ -19,9 +19,9 @@ spine, whichever packs them shorter, and their slanted outlines slide together.
         Hiring freeze [Chen, Dina]
 
 The first line is the problem. Headings follow, with each cause indented under what it explains, to
-any depth. The people who voted for a cause go in brackets after it. Lines with the same words are
-the same cause, so here "Hiring freeze" has one number and three votes. Blank lines, lines that start
-with `//`, and bullets are ignored.
+any depth. The people who voted for a cause go in brackets after it, with commas between them. Lines
+with the same words are the same cause, so here "Hiring freeze" has one number and three votes. Blank
+lines, lines that start with `//`, and bullets are ignored.
 
 ## Reading the picture
 
@@ -67,6 +67,8 @@ is handed over to be written as SVG.
 - **Each card is its own.** The card that's drawn for a bone has the number, the votes and the kinds
   of highlight of the cause that its entry lists, and was given that entry's words to wrap. The key
   is given every cause, with the kinds of highlight that it has earned.
+- **Checks come first.** The picture is saved or printed only after the notes have been accepted, and
+  `--out` has been checked against them. That check itself is only tested.
 
 ## What's only tested
 
@@ -74,17 +76,19 @@ is handed over to be written as SVG.
   which notes are accepted or refused.
 - Wrapping words, sizing cards, slanting the layout and writing the SVG. Tests read pictures of
   short and long meetings back, and measure them:
-  - Only the right strokes touch, and each bone is drawn once, in order, level or slanted by turns.
+  - Only the right strokes touch, and each bone is drawn once, in order, level or slanted by turns,
+    and thinner than the one it explains.
   - Words stay inside their card, the head or the key, stand out from it, and have nothing over them.
+    Those that run from the right are marked so on every line.
   - The head touches only the spine, the key touches no part of the fish, and all is on the page.
   - Each card's words, number, votes and highlights match a plain model, and so do the key's words.
     That includes numbering the causes in the order that they're first written.
   - A shared root has the same color on each of its cards and in the key.
-- That with up to ten ribs, no other choice of sides packs them shorter. With more, it's a good
-  choice but may not be the best.
+- That with up to ten ribs, no other choice of sides packs them shorter, measured before they're
+  slanted and without the tail. With more, it's a good choice but may not be the best.
 - The options, the exit codes, and that a mistake costs neither the notes nor an earlier picture.
 - Size. Time grows with the square of the number of causes: 10,000 take about a second, and 50,000
-  about 16.
+  about 16. Headings cost more: 500 take under a second, and 4,000 nearly a minute.
 
-The tests take each line of text to be as wide as the SVG says. That a viewer draws it so, and that
-the whole looks like a fish, were checked by eye.
+The tests take each line of text to be as wide as the SVG says. That a viewer draws it so and in
+the marked direction, and that the whole looks like a fish, were checked by eye in Chromium.
