@@ -170,6 +170,7 @@ test refusal {
   "Late\nA\n  [Ana]"       => (3, :no_text)
   "Late\nA\n - \u{200b}"   => (3, :no_text)
   "Late\nA\n  -"           => (3, :no_text)
+  "Late\nStaff\n  1. Hiring freeze\n  2. [Ana]\n" => (4, :no_text)
   "Late\nA\n    b\n  c"    => (4, :bad_indent)
   "Late\nA\n\tb\n    c"    => (4, :bad_indent)
   "Late\n  A\nB"           => (3, :bad_indent)

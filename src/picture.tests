@@ -14,6 +14,32 @@ test "a cause shows the same number and the same votes in each place" {
     == ["People", "1 Leave", "2 Freeze 3", "Tools", "2 FREEZE 3"]
 }
 
+// The number, words and votes on each card, in the order of the notes.
+fn cards_in(svg: Str) -> List<Text> {
+  List.filled_by(svg.count("id=\"card-") - 1, index => words_in(group(svg, "card-{index + 1}")))
+}
+
+test "a pasted list draws the same picture as plain notes" {
+  pasted = "Late\nStaff\n  ● Too few officers\n    ○ Hiring freeze [Ana]\n"
+    + "Systems\n  ● Hiring freeze [Ana, Bo]\n"
+  svg = svg_of(pasted)
+  expect cards_in(svg)
+    == ["Staff", "1 Too few officers", "2 Hiring freeze 2", "Systems", "2 Hiring freeze 2"]
+  expect look_of(group(svg, "card-3")) == "gold diamond"
+  expect svg == svg_of(pasted.replace("● ", "").replace("○ ", ""))
+}
+
+test "a numbered list loses its labels, and keeps the words that only look like them" {
+  svg = svg_of(
+    "Late\n1. Staff\n  a) 1.5 hour queue\n    iv.\tJ. Smith is away\n  - 3. Mai\n"
+      + "12) Systems\n  2.1. J. Smith is away\n  2019 guidance\n"
+  )
+  expect cards_in(svg) == [
+    "Staff", "1 1.5 hour queue", "2 J. Smith is away", "3 3. Mai",
+    "Systems", "2 J. Smith is away", "4 2019 guidance",
+  ]
+}
+
 test "a cause is highlighted in every place, and a tie at the cutoff highlights both" {
   notes = "Late\nA\n x [Ana]\n y [Ana, Bo]\n  z\nB\n x [Bo]\n w [Cy]\n  z\n  y"
   svg = draw(outline.parse(notes), 1)
