@@ -59,11 +59,30 @@ table Indent | text: Str {
   no_break   | "\u{a0}"
 }
 
-table Bullet | text: Str {
-  bare       | ""
-  dash       | "- "
-  star       | "* "
-  dot        | "•\t"
+const bullets = ["-", "*", "+", "•", "◦", "▪", "‣", "●", "○", "■", "–"]
+
+type Bullet = Int where 0 <= it < bullets.size
+type Letter = u8 where 'a' <= it <= 'z'
+type Numeral = i | v | x
+
+type Label = number(u32, List<u8>) | letter(Letter) | roman(Numeral, List<Numeral>)
+
+type ListMark = bullet(Bullet) | stopped(Label) | bracketed(Label)
+
+fn Label.text(self) -> Text {
+  match self {
+    :number(first, rest) => "{first}" + rest.map(group => ".{group}").join("")
+    :letter(letter) => "{Char(letter)}"
+    :roman(first, rest) => first.name + rest.map(numeral => numeral.name).join("")
+  }
+}
+
+fn ListMark.text(self) -> Text {
+  match self {
+    :bullet(index) => bullets[index]
+    :stopped(label) => "{label.text()}."
+    :bracketed(label) => "{label.text()})"
+  }
 }
 
 table Ending | text: Str {
@@ -83,14 +102,15 @@ table Separator    | text: Str {
   list_comma       | "、"
 }
 
-data Style { indents: [Indent; 3], lines: [(Bullet, Separator, Ending); 4] }
+data Style { indents: [Indent; 3], lines: [(ListMark?, Indent, Separator, Ending); 4] }
 
 fn notes_in(style: Style, meeting: Meeting) -> Text {
   var notes = "Visas are late\n"
   for index, mention in short_meeting(meeting) {
-    (bullet, separator, ending) = style.lines[index % 4]
+    (mark, gap, separator, ending) = style.lines[index % 4]
     for level in 1..mention.path.size { notes.add(style.indents[level % 3].text) }
-    notes.add("{bullet.text}{mention.text}")
+    if mark is some(written) { notes.add("{written.text()}{gap.text}") }
+    notes.add(mention.text)
     if not mention.voters.is_empty() {
       notes.add("[ {mention.voters.join(separator.text).upper_ascii()} ]")
     }
@@ -104,6 +124,34 @@ fn notes_in(style: Style, meeting: Meeting) -> Text {
 // The claims on `parse` start from what each line says, and would allow it to refuse any notes.
 test "notes are accepted in any style, and mean the same" (meeting: Meeting, style: Style) {
   expect parse(notes_in(style, meeting)) == parse(notes_of(meeting))
+}
+
+test "only one mark comes off a line, even the problem's" (first: ListMark, second: ListMark) {
+  words = "{second.text()} Mai"
+  line = "{first.text()} {words}"
+  expect shape("{line}\n{line}\n {line} [Ana]") == "{words}({words}({words}))"
+}
+
+test "a mark with no words is refused" (mark: ListMark) {
+  rest = each("", " ", "[Ana]", " [Ana]")
+  expect refusal("Late\nA\n {mark.text()}{rest}") == (3, :no_text)
+}
+
+// Returns every word that's made of one to `most` of these pieces.
+fn words_from(pieces: [Str], most: Int) -> List<Text> {
+  shorter: List<Text> = if most == 1 { [] } else { words_from(pieces, most - 1) }
+  pieces.flat_map(piece => ["{piece}"] + shorter.map(rest => "{piece}{rest}"))
+}
+
+test "a short first word is dropped exactly when it's a mark" {
+  numbers = words_from(["0", "9"], 3)
+  labels = numbers + ["0.0", "0.9", "9.0", "9.9"] + ["a", "z"] + words_from(["i", "v", "x"], 3)
+  list_marks = Set.of(labels.flat_map(label => ["{label}.", "{label})"]))
+  pieces = ["0", "9", "٣", "a", "z", "é", "I", "i", "v", "x", ".", ")", "(", "-", "●", "—"]
+  for word in words_from(pieces, 4) {
+    expected = if list_marks.has(word) or bullets.has(word) { "Late" } else { "{word} Late" }
+    expect shape("{word} Late") == expected
+  }
 }
 
 table Invisible   | text: Str {
