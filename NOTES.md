@@ -7,9 +7,9 @@
   But `[x5]`, `[Ana x2]` and `[Ana and Bo]` can't be told from names, and each counts as one person.
   A list of those present, with any other name refused, would catch them.
 - **When are two wordings one cause?** Here, only as the first of the other rules says. A full stop,
-  curly double quotes, a dash for a hyphen, a list number such as `1.`, a bullet such as `◦`, or the
-  Turkish capitals in `IŞIK` for `Işık` make a second cause, or a second voter. Looser matching would
-  join those, but could join some that really differ.
+  curly double quotes, a dash for a hyphen, or the Turkish capitals in `IŞIK` for `Işık` make a
+  second cause, or a second voter. Looser matching would join those, but could join some that really
+  differ.
 - **Is a tie at no votes a tie at the cutoff?** Here it isn't. If fewer causes have votes than
   `--top` asks for, the rest stay plain, or else one vote could light up the whole fish.
 - **What is a root cause?** Here it's a cause that has no deeper cause in any place where it's listed.
@@ -27,12 +27,13 @@
 4. Each person's vote for a cause counts once, however many places it's written in.
 5. The best-supported causes are highlighted, and so is every cause that ties at the cutoff.
 6. A root cause is marked as shared exactly when it's listed under two or more headings.
+7. Swapping one list mark for another never changes the picture.
 
 ## Other rules
 - Two causes, headings or voters are the same if they differ only in case, spacing, invisible
   characters, the style of an apostrophe, or how an accent was typed. Each card keeps its own
   spelling, and the key uses the first.
-- Invisible characters never change what a line means, even in its indentation or beside its bullet.
+- Invisible characters never change what a line means, even in its indentation or beside its mark.
 - A line that's repeated under the same parent adds to the same bone, and isn't a second place.
 - A cause may be listed under itself, as in a vicious circle. It then recurs, and isn't a root.
 - Causes are numbered from 1 in the order that they're first written. Headings have no numbers.
@@ -46,7 +47,8 @@
 - `--top 0` highlights nothing for its votes.
 - Voters are parted by commas or semicolons, including the Arabic and East Asian ones.
 - A voter's name has a letter before any digit. Anything else is refused as a tally.
-- Square brackets are only for voters. A bullet is `-`, `*` or `•`, followed by a space.
+- Square brackets are only for voters.
+- A list mark with no words is refused, so `2019.` or `a)` can't be a cause without a mark before it.
 - A line's indentation has to extend that of the line above, or equal that of a line it follows on
   from, so tabs and spaces aren't interchangeable.
 - Lines end with LF or CR LF. Any other line break, or a control character other than a tab, is

@@ -21,7 +21,16 @@ spine, whichever packs them shorter, and their slanted outlines slide together.
 The first line is the problem. Headings follow, with each cause indented under what it explains, to
 any depth. The people who voted for a cause go in brackets after it, with commas between them. Lines
 with the same words are the same cause, so here "Hiring freeze" has one number and three votes. Blank
-lines, lines that start with `//`, and bullets are ignored.
+lines and lines that start with `//` are ignored.
+
+**List marks.** One mark is ignored at the start of a line, when white space follows it:
+- a bullet, which is any of `- * + • ◦ ▪ ‣ ● ○ ■ –`
+- a label that ends in `.` or `)`, after the digits 0 to 9 in groups joined by full stops (`1.`,
+  `12)`, `2.1.`), one letter from a to z (`a)`), or only the letters i, v and x (`iv.`)
+
+Other marks, such as `A.`, `(1)` or `→`, stay in the words, so "J. Smith is away" and "1.5 hour
+queue" are kept whole. Words that look like a mark are taken for one, so write `- 3. Mai` to keep
+"3. Mai".
 
 ## Reading the picture
 

@@ -237,12 +237,24 @@ fn parse_line(source: Str) -> Line? {
 
   // The words keep their own invisible characters, which join letters and emoji.
   words = unicode.words(source.cut('[').0).filter(word => not visible(word).is_empty())
-  has_bullet = unicode.words(before).first() is some("-" | "*" | "•")
-  text = words[Int(has_bullet)..].join(" ")
+  has_mark = unicode.words(before).first() is some(first) and is_list_mark(first)
+  text = words[Int(has_mark)..].join(" ")
   key = key_of(text)
   if key.is_empty() { fail Mistake.no_text }
 
   Line { indent, text, key, voters: if bracketed is some(list) { parse_voters(list) } else { [] } }
+}
+
+// A bullet, or a label such as "12)", "2.1.", "a)" or "iv.". A capital is left alone, since it's
+// often an initial, as in "J. Smith".
+fn is_list_mark(word: Str) -> Bool {
+  if word is "-" | "*" | "+" | "•" | "◦" | "▪" | "‣" | "●" | "○" | "■" | "–" { return true }
+
+  label = word.strip_suffix(".") else word.strip_suffix(")") else return false
+  is_number = label.split('.').all(group => group != "" and group.bytes.all(c => c.is_digit()))
+  is_letter = label.bytes is ['a'..='z']
+  is_roman = label != "" and label.bytes.all(c => c is 'i' | 'v' | 'x')
+  is_number or is_letter or is_roman
 }
 
 // This includes the line breaks other than LF, where an editor would show two lines and not one.
