@@ -40,6 +40,27 @@ test "a numbered list loses its labels, and keeps the words that only look like 
   ]
 }
 
+test "a full stop doesn't split a cause" {
+  svg = svg_of("Late\nStaff\n  Hiring freeze. [Ana]\nSystems\n  Hiring freeze [Bo]\n")
+  expect cards_in(svg) == ["Staff", "1 Hiring freeze. 2", "Systems", "1 Hiring freeze 2"]
+  expect words_in(group(svg, "key"))
+    == "Best supported 1 Hiring freeze. 2 votes "
+      + "Root causes under several headings 1 Hiring freeze. Under Staff · Systems"
+}
+
+test "a full stop doesn't split a heading or a voter, but a question mark makes another cause" {
+  notes = "Late\nStaff\n  Hiring freeze. [Ana B.]\n  Hiring freeze? [Cy]\n"
+    + "Systems\n  Hiring freeze. [Bo]\nStaff.\n  Hiring freeze [Ana B]\n"
+  expect cards_in(draw(outline.parse(notes), 1))
+    == ["Staff", "1 Hiring freeze. 2", "2 Hiring freeze? 1", "Systems", "1 Hiring freeze. 2"]
+}
+
+test "curly quotes and dashes don't split a cause or a voter" {
+  first = "Late\nStaff\n  No \"fast-track\" desk [Jean-Luc]\n"
+  expect svg_of("{first}  No “fast–track” desk [Jean\u{2011}Luc, Bo]\n")
+    == svg_of("{first}  No \"fast-track\" desk [Bo]\n")
+}
+
 test "a cause is highlighted in every place, and a tie at the cutoff highlights both" {
   notes = "Late\nA\n x [Ana]\n y [Ana, Bo]\n  z\nB\n x [Bo]\n w [Cy]\n  z\n  y"
   svg = draw(outline.parse(notes), 1)
