@@ -1,4 +1,4 @@
-import ./samples { Meeting, notes_of, short_meeting }
+import ./samples { Meeting, notes_from, notes_of, short_meeting }
 
 // Writes the tree on one line, as in "Late(People(Leave) Tools)".
 fn shape(notes: Str) -> Text { shape_at(parse(notes), 0) }
@@ -174,6 +174,64 @@ test "invisible characters change nothing, wherever they are" (
   var littered = ""
   for at, c in notes.char_list() { littered.add("{c}{pasted[at % 7]?.text else ""}") }
   expect meaning(littered) == meaning(notes)
+}
+
+table Stops | text: Str {
+  without   | ""
+  one       | "."
+  several   | "..."
+  spaced    | " . ."
+  hidden    | "\u{a0}.\u{200f}."
+}
+
+table Quote | text: Str {
+  straight  | "\""
+  opening   | "“"
+  closing   | "”"
+  low       | "„"
+}
+
+type Dash = u32 where it == 0x2d or 0x2010 <= it <= 0x2014
+
+data Punctuation { quote: Quote, dash: Dash, stops: Stops }
+
+// Gives the name a hyphen and quotes too, since the samples have few.
+fn Punctuation.around(self, name: Str) -> Text {
+  dash = Char.of(@dash) else panic("every dash is a character")
+  "{name}{dash}{@quote.text}B{@quote.text}{@stops.text}"
+}
+
+fn punctuated(meeting: Meeting, styles: [Punctuation]) -> Text {
+  var mentions = short_meeting(meeting)
+  for index, edit mention in mentions {
+    style = styles[index % styles.size]
+    mention.text = style.around(mention.text)
+    mention.voters = mention.voters.map(voter => style.around(voter))
+  }
+
+  notes_from(mentions)
+}
+
+test "full stops at the end, and the style of quotes and dashes, never change who or what is meant" (
+  meeting: Meeting,
+  styles: [Punctuation; 5],
+) {
+  plain = Punctuation { quote: :straight, dash: 0x2d, stops: :without }
+  expect meaning(punctuated(meeting, styles)) == meaning(punctuated(meeting, [plain]))
+}
+
+test "other punctuation tells two wordings apart, and so does a full stop before the end" {
+  signs = "!?,:;…。'\"-_/()«»\u{201f}―−".char_list().map(c => "{c}")
+  wordings =
+    ["ab", "a.b", ".ab", "ab.?"] + signs.flat_map(sign => ["ab{sign}", "a{sign}b", "{sign}ab"])
+  expect parse("Late\nA\n {wordings.join("\n ")}")[2..].map(entry => entry.text) == wordings
+}
+
+test "full stops alone are neither words nor a name" (stops: Stops) {
+  expect refusal(".{stops.text}") == (1, :no_text)
+  expect refusal("Late\n- .{stops.text}") == (2, :no_text)
+  expect refusal("Late\nA\n .{stops.text} [Ana]") == (3, :no_text)
+  expect refusal("Late\nA\n b [Ana, .{stops.text}]") == (3, :empty_voter)
 }
 
 // With LF, these are all the line breaks that Unicode has.
