@@ -6,10 +6,8 @@
   Anonymous tallies such as `[5]` are refused, since nobody could tell whether two of them overlap.
   But `[x5]`, `[Ana x2]` and `[Ana and Bo]` can't be told from names, and each counts as one person.
   A list of those present, with any other name refused, would catch them.
-- **When are two wordings one cause?** Here, only as the first of the other rules says. A full stop,
-  curly double quotes, a dash for a hyphen, or the Turkish capitals in `IŞIK` for `Işık` make a
-  second cause, or a second voter. Looser matching would join those, but could join some that really
-  differ.
+- **When are two wordings one cause?** Here, only as the first of the other rules says. The Turkish
+  capitals in `IŞIK` for `Işık` make a second cause, or a second voter.
 - **Is a tie at no votes a tie at the cutoff?** Here it isn't. If fewer causes have votes than
   `--top` asks for, the rest stay plain, or else one vote could light up the whole fish.
 - **What is a root cause?** Here it's a cause that has no deeper cause in any place where it's listed.
@@ -23,7 +21,8 @@
    covers its bone or its words.
 2. Every cause that we recorded is in the picture, joined to the bone it explains, and the bones
    alternate between slanted and level.
-3. A cause has one reference number wherever it's listed, and no other cause has that number.
+3. A cause has one reference number wherever it's listed, with or without its full stop, and no
+   other cause has that number.
 4. Each person's vote for a cause counts once, however many places it's written in.
 5. The best-supported causes are highlighted, and so is every cause that ties at the cutoff.
 6. A root cause is marked as shared exactly when it's listed under two or more headings.
@@ -31,8 +30,9 @@
 
 ## Other rules
 - Two causes, headings or voters are the same if they differ only in case, spacing, invisible
-  characters, the style of an apostrophe, or how an accent was typed. Each card keeps its own
-  spelling, and the key uses the first.
+  characters, the style of an apostrophe, how an accent was typed, or the punctuation that README.md
+  lists. Each card keeps its own spelling, and the key uses the first.
+- Full stops alone are refused, as a line with no words or as a missing name.
 - Invisible characters never change what a line means, even in its indentation or beside its mark.
 - A line that's repeated under the same parent adds to the same bone, and isn't a second place.
 - A cause may be listed under itself, as in a vicious circle. It then recurs, and isn't a root.

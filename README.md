@@ -32,6 +32,10 @@ Other marks, such as `A.`, `(1)` or `→`, stay in the words, so "J. Smith is aw
 queue" are kept whole. Words that look like a mark are taken for one, so write `- 3. Mai` to keep
 "3. Mai".
 
+**Punctuation.** When causes, headings or voters are compared, full stops at the end are ignored,
+with any spaces among or before them. `“`, `”` and `„` match `"`, and the hyphens and dashes from
+U+2010 to U+2014 match `-`. Other punctuation, such as `?`, `…` or `。`, tells two wordings apart.
+
 ## Reading the picture
 
 Each cause has its reference number on the left, and its votes, after a dot, on the right. A key

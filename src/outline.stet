@@ -286,12 +286,25 @@ fn is_tally(voter: Str) -> Bool {
     or lead.char_list().any(c => unicode.category(c) is :decimal_number | :other_number)
 }
 
-// Keyboards and word processors differ in their apostrophes, which would otherwise split one cause
-// into two that look the same.
 fn key_of(text: Str) -> Text {
-  var plain = visible(text)
-  for mark in "’‘‛ʼʻ´`′＇".chars { plain = plain.replace("{mark}", "'") }
-  unicode.name_key(unicode.words(plain).join(" "))
+  var plain = ""
+  for c in visible(text).chars { plain.push_char(plain_form(c)) }
+  unicode.name_key(without_final_stops(unicode.words(plain).join(" ")))
+}
+
+// Keyboards and word processors differ in their apostrophes, quotes and dashes, which would
+// otherwise split one cause into two that look the same.
+fn plain_form(c: Char) -> Char {
+  match c {
+    '’' | '‘' | '‛' | 'ʼ' | 'ʻ' | '´' | '`' | '′' | '＇' => '\''
+    '“' | '”' | '„' => '"'
+    '\u{2010}'..='\u{2014}' => '-'
+    else => c
+  }
+}
+
+fn without_final_stops(text: Str) -> Str {
+  unicode.split_suffix_where(text, c => c == '.' or c.is_space()).0
 }
 
 // Pasted text brings invisible characters, and notes have to mean what they seem to.
