@@ -28,6 +28,15 @@ test "a mistake in the notes exits with 1, and a missing file with 2" with scena
   })
 }
 
+test "an \"and\" with no name after it is a mistake in the notes" with scenarios {
+  with_tool(() => {
+    expect run_command("", input: "Late\nStaff\n  Hiring freeze [Ana and]\n") == CommandResult {
+      exit_code: 1,
+      stderr: "fishbone: line 3: a voter's name is missing beside \"and\" or \"&\"\n",
+    }
+  })
+}
+
 test "--top sets how many causes are highlighted" with scenarios {
   with_tool(() => {
     golds = [0, 1, 2].map(top => {

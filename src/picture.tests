@@ -61,6 +61,19 @@ test "curly quotes and dashes don't split a cause or a voter" {
     == svg_of("{first}  No \"fast-track\" desk [Bo]\n")
 }
 
+test "three people cast three votes, with an \"and\" among them" {
+  svg = svg_of("Late\nStaff\n  Hiring freeze [Ana, Bo and Cy]\nSystems\n  Hiring freeze [Bo, Cy]\n")
+  expect cards_in(svg) == ["Staff", "1 Hiring freeze 3", "Systems", "1 Hiring freeze 3"]
+}
+
+test "\"and\" parts voters, but neither a name that has it inside nor a cause" {
+  notes = "Late\nStaff\n  Hiring freeze [Ana, Bo and Cy]\n"
+    + "  Leave and training [Sandy & R&D desk; AND Max2]\n"
+    + "Systems\n  Hiring freeze [Bo, Cy, and Ana]\n"
+  expect cards_in(draw(outline.parse(notes), 1))
+    == ["Staff", "1 Hiring freeze 3", "2 Leave and training 3", "Systems", "1 Hiring freeze 3"]
+}
+
 test "a cause is highlighted in every place, and a tie at the cutoff highlights both" {
   notes = "Late\nA\n x [Ana]\n y [Ana, Bo]\n  z\nB\n x [Bo]\n w [Cy]\n  z\n  y"
   svg = draw(outline.parse(notes), 1)
