@@ -92,7 +92,7 @@ table Ending | text: Str {
   comment    | "\n  // [aside\n"
 }
 
-table Separator    | text: Str {
+table Comma        | text: Str {
   comma            | ","
   semicolon        | "; "
   arabic_comma     | "، "
@@ -100,6 +100,23 @@ table Separator    | text: Str {
   wide_comma       | "，"
   wide_semicolon   | "；"
   list_comma       | "、"
+}
+
+table Conjunction | text: Str {
+  lower           | "and"
+  upper           | "AND"
+  mixed           | "aNd"
+  ampersand       | "&"
+}
+
+type Separator = sign(Comma) | word(Conjunction, Indent) | both(Comma, Conjunction, Indent)
+
+fn Separator.text(self) -> Text {
+  match self {
+    :sign(sign) => sign.text
+    :word(word, gap) => "{gap.text}{word.text}{gap.text}"
+    :both(sign, word, gap) => "{sign.text}{word.text}{gap.text}"
+  }
 }
 
 data Style { indents: [Indent; 3], lines: [(ListMark?, Indent, Separator, Ending); 4] }
@@ -112,7 +129,7 @@ fn notes_in(style: Style, meeting: Meeting) -> Text {
     if mark is some(written) { notes.add("{written.text()}{gap.text}") }
     notes.add(mention.text)
     if not mention.voters.is_empty() {
-      notes.add("[ {mention.voters.join(separator.text).upper_ascii()} ]")
+      notes.add("[ {mention.voters.join(separator.text()).upper_ascii()} ]")
     }
 
     notes.add(ending.text)
@@ -232,6 +249,42 @@ test "full stops alone are neither words nor a name" (stops: Stops) {
   expect refusal("Late\n- .{stops.text}") == (2, :no_text)
   expect refusal("Late\nA\n .{stops.text} [Ana]") == (3, :no_text)
   expect refusal("Late\nA\n b [Ana, .{stops.text}]") == (3, :empty_voter)
+}
+
+table Name   | text: Str {
+  ana        | "ana"
+  initial    | "ana b"
+  sandy      | "sandy"
+  andy       | "andy"
+  roland     | "roland"
+  research   | "r&d desk"
+  hyphenated | "in-and-out desk"
+  foreign    | "bo y cy"
+  numbered   | "desk 4"
+}
+
+test "a list has just the people in it, whichever separators part them" (
+  first: Name,
+  others: List<(Stops, Separator, Name)>,
+) {
+  rest = others.map(((stops, separator, name)) => "{stops.text}{separator.text()}{name.text}")
+  expect parse("Late\nA\n b [{first.text}{rest.join("")}]")[2].voters
+    == ["{first.text}"] + others.map(((_, _, name)) => "{name.text}")
+}
+
+test "a list is refused unless each separator has a name on both sides" {
+  sound = words_from([", Ana ", "and Ana ", ", and Ana "], 3).map(rest => "Ana {rest}") + ["Ana "]
+  for list in words_from(["Ana ", ", ", "and "], 7) {
+    // Two words in a row are one name.
+    if list.contains("Ana Ana") { continue }
+
+    notes = "Late\nA\n b [{list}]"
+    if sound.has(list) {
+      expect parse(notes)[2].voters.size == list.count("Ana")
+    } else {
+      expect refusal(notes) is some((3, mistake)) and mistake.advice.contains("name is missing")
+    }
+  }
 }
 
 // With LF, these are all the line breaks that Unicode has.
