@@ -4,7 +4,7 @@
 - **What is a vote?** SPEC.md doesn't say. Here a vote is a person's name beside a cause, so that
   "count once" has an exact meaning when two places list different votes: each person counts once.
   Anonymous tallies such as `[5]` are refused, since nobody could tell whether two of them overlap.
-  But `[x5]`, `[Ana x2]` and `[Ana and Bo]` can't be told from names, and each counts as one person.
+  But `[x5]` and `[Ana x2]` can't be told from names, and each counts as one person.
   A list of those present, with any other name refused, would catch them.
 - **When are two wordings one cause?** Here, only as the first of the other rules says. The Turkish
   capitals in `IŞIK` for `Işık` make a second cause, or a second voter.
@@ -23,7 +23,8 @@
    alternate between slanted and level.
 3. A cause has one reference number wherever it's listed, with or without its full stop, and no
    other cause has that number.
-4. Each person's vote for a cause counts once, however many places it's written in.
+4. Each person's vote for a cause counts once, however many places it's written in, and whichever
+   separators list them.
 5. The best-supported causes are highlighted, and so is every cause that ties at the cutoff.
 6. A root cause is marked as shared exactly when it's listed under two or more headings.
 7. Swapping one list mark for another never changes the picture.
@@ -45,7 +46,9 @@
   the problem or a heading are refused. A person may vote for any number of causes.
 - Every place of a recurring cause shows its whole count of votes.
 - `--top 0` highlights nothing for its votes.
-- Voters are parted by commas or semicolons, including the Arabic and East Asian ones.
+- Voters are parted by commas or semicolons, including the Arabic and East Asian ones, and by "and"
+  or "&". A separator needs a name on both sides, so `[and Ana]`, `[Ana and, Bo]` and `[Ana and...]`
+  are refused. A comma or a semicolon with an "and" after it is one separator.
 - A voter's name has a letter before any digit. Anything else is refused as a tally.
 - Square brackets are only for voters.
 - A list mark with no words is refused, so `2019.` or `a)` can't be a cause without a mark before it.

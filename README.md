@@ -36,6 +36,11 @@ queue" are kept whole. Words that look like a mark are taken for one, so write `
 with any spaces among or before them. `“`, `”` and `„` match `"`, and the hyphens and dashes from
 U+2010 to U+2014 match `-`. Other punctuation, such as `?`, `…` or `。`, tells two wordings apart.
 
+**Voters.** Commas and semicolons part them, and so does "and" in any case, or "&", as a word of its
+own. So `[Ana, Bo and Cy]` and `[Ana, Bo, and Cy]` are three people, "Sandy" and "R&D desk" are one
+each, and `[Ana and]` is refused. Another language's "and" is part of a name, so `[Ana y Bo]` is one
+person, while `[Visas and Passports desk]` is two.
+
 ## Reading the picture
 
 Each cause has its reference number on the left, and its votes, after a dot, on the right. A key

@@ -23,6 +23,7 @@ pub table Mistake | advice: Str {
   bad_indent      | "the indentation matches no line above it (check for a mix of tabs and spaces)"
   bad_brackets    | "square brackets hold the voters, once, at the end of the line, as in [Ana, Bo]"
   empty_voter     | "a voter's name is missing beside a comma"
+  stray_and       | "a voter's name is missing beside \"and\" or \"&\""
   numeric_voter   | "list the voters by name, as in [Ana, Bo], so that each can be counted once"
   misplaced_votes | "votes go on causes, not on the problem or a heading"
 }
@@ -268,16 +269,31 @@ fn parse_voters(bracketed: Str) -> List<Text> {
   if list.contains("[") or list.contains("]") { fail Mistake.bad_brackets }
   if unicode.trim(list).is_empty() { return [] }
 
-  unicode.split_where(list, is_separator).map(written => {
-    name = key_of(written)
-    if name.is_empty() { fail Mistake.empty_voter }
-    if is_tally(name) { fail Mistake.numeric_voter }
-    name
-  })
+  var voters = List<Text>()
+  for index, written in unicode.split_where(list, is_separator) {
+    key = key_of(written)
+    if key.is_empty() { fail Mistake.empty_voter }
+
+    // In "Ana, Bo, and Cy", the "and" adds nothing to the comma before it.
+    words = unicode.words(key)
+    has_extra_and = index > 0 and is_and(words[0])
+    for name_words in words[Int(has_extra_and)..].split_where(is_and) {
+      name = name_words.join(" ")
+      voter = without_final_stops(name)
+      if voter.is_empty() { fail Mistake.stray_and }
+      if is_tally(voter) { fail Mistake.numeric_voter }
+      voters.push(voter)
+    }
+  }
+
+  voters
 }
 
 // The commas and semicolons of Latin, Arabic and East Asian keyboards.
 fn is_separator(c: Char) -> Bool { c is ',' | ';' | '،' | '؛' | '，' | '；' | '、' }
+
+// The word comes from a key, so it's in lower case.
+fn is_and(word: Str) -> Bool { word is "and" | "&" }
 
 // A name has a letter before any digit, as "Desk 4" has, and "4 votes" and "||||" haven't.
 fn is_tally(voter: Str) -> Bool {
