@@ -342,6 +342,8 @@ test refusal {
   "Late\nA\n b [5 votes]"  => (3, :numeric_voter)
   "Late\nA\n b [٥]"        => (3, :numeric_voter)
   "Late\nA\n b [|||||]"    => (3, :numeric_voter)
+  "Late\nA\n b [x5]"       => (3, :numeric_voter)
+  "Late\nStaff\n  Hiring freeze [Ana]\nSystems\n  Hiring freeze [Ana x2]\n" => (5, :numeric_voter)
   "Late [Ana]"             => (1, :misplaced_votes)
   "Late\nA [Ana]"          => (2, :misplaced_votes)
 }
