@@ -312,6 +312,23 @@ test "a tally is never taken for a voter" {
   expect refusal("Late\nA\n b [{before}{tally}]") == (3, :numeric_voter)
 }
 
+test "a count such as x2 is refused after any name, anywhere in a list" (
+  name: Name?,
+  count: u64,
+  stops: Stops,
+  separator: Separator,
+) {
+  times = each("x", "X", "×") + each("{count}", "٢", "１２")
+  voter = "{name?.text else ""} {times}{stops.text}"
+  list = each(voter, "{voter}{separator.text()}Bo", "Bo{separator.text()}{voter}")
+  expect refusal("Late\nA\n b [{list}]") == (3, :numeric_voter)
+}
+
+test "a name may have an x and digits, unless they're its whole last word" {
+  name = each("max2", "ana max2", "malcolm x", "x", "x2 desk", "ana x2b", "ana xx2", "ana x 2")
+  expect parse("Late\nA\n b [{name}]")[2].voters == [name]
+}
+
 test "a name may be in any script, and have digits and punctuation" {
   name = each("é", "علي", "王", "प्रिया", "desk 4", "a1", "'t hart", "@ana", "j.-p. li (hr)")
   expect parse("Late\nA\n b [{name}]")[2].voters == [name]
