@@ -4,8 +4,6 @@
 - **What is a vote?** SPEC.md doesn't say. Here a vote is a person's name beside a cause, so that
   "count once" has an exact meaning when two places list different votes: each person counts once.
   Anonymous tallies such as `[5]` are refused, since nobody could tell whether two of them overlap.
-  But `[x5]` and `[Ana x2]` can't be told from names, and each counts as one person.
-  A list of those present, with any other name refused, would catch them.
 - **When are two wordings one cause?** Here, only as the first of the other rules says. The Turkish
   capitals in `IŞIK` for `Işık` make a second cause, or a second voter.
 - **Is a tie at no votes a tie at the cutoff?** Here it isn't. If fewer causes have votes than
@@ -49,7 +47,8 @@
 - Voters are parted by commas or semicolons, including the Arabic and East Asian ones, and by "and"
   or "&". A separator needs a name on both sides, so `[and Ana]`, `[Ana and, Bo]` and `[Ana and...]`
   are refused. A comma or a semicolon with an "and" after it is one separator.
-- A voter's name has a letter before any digit. Anything else is refused as a tally.
+- A voter's name has a letter before any digit, and its last word isn't `x`, `X` or `×` and then
+  digits. Anything else is refused as a tally. Here the digits of any script count.
 - Square brackets are only for voters.
 - A list mark with no words is refused, so `2019.` or `a)` can't be a cause without a mark before it.
 - A line's indentation has to extend that of the line above, or equal that of a line it follows on

@@ -41,6 +41,11 @@ own. So `[Ana, Bo and Cy]` and `[Ana, Bo, and Cy]` are three people, "Sandy" and
 each, and `[Ana and]` is refused. Another language's "and" is part of a name, so `[Ana y Bo]` is one
 person, while `[Visas and Passports desk]` is two.
 
+**Tallies** are refused, since nobody could tell whether two of them count the same person. That's
+a voter with no letter before its first digit, as in `[5 votes]`, or whose last word is `x`, `X` or
+`×` and then digits, as in `[Ana x2]`. "Max2" and "Desk 4" are names. There's no list of those
+present, so "Ana x 2", "Ana (x2)" and a misspelled name each count as another person.
+
 ## Reading the picture
 
 Each cause has its reference number on the left, and its votes, after a dot, on the right. A key

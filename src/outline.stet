@@ -295,12 +295,17 @@ fn is_separator(c: Char) -> Bool { c is ',' | ';' | '،' | '؛' | '，' | '；' 
 // The word comes from a key, so it's in lower case.
 fn is_and(word: Str) -> Bool { word is "and" | "&" }
 
-// A name has a letter before any digit, as "Desk 4" has, and "4 votes" and "||||" haven't.
+// A name has a letter before any digit, as "Desk 4" has, and "4 votes" and "||||" haven't. Nor does
+// it end in a count, as "Ana x2" does.
 fn is_tally(voter: Str) -> Bool {
   (lead, rest) = unicode.split_prefix_where(voter, c => not unicode.is_letter(c))
-  rest.is_empty()
-    or lead.char_list().any(c => unicode.category(c) is :decimal_number | :other_number)
+  last_word = voter.cut_last(' ').1 else voter
+  (sign, digits) = unicode.split_suffix_where(last_word, is_any_digit)
+  ends_in_count = sign is "x" | "×" and digits != ""
+  rest.is_empty() or lead.char_list().any(is_any_digit) or ends_in_count
 }
+
+fn is_any_digit(c: Char) -> Bool { unicode.category(c) is :decimal_number | :other_number }
 
 fn key_of(text: Str) -> Text {
   var plain = ""
