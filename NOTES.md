@@ -1,18 +1,7 @@
 # Notes
 
 ## Open questions
-- **What is a vote?** SPEC.md doesn't say. Here a vote is a person's name beside a cause, so that
-  "count once" has an exact meaning when two places list different votes: each person counts once.
-  Anonymous tallies such as `[5]` are refused, since nobody could tell whether two of them overlap.
-- **When are two wordings one cause?** Here, only as the first of the other rules says. The Turkish
-  capitals in `IŞIK` for `Işık` make a second cause, or a second voter.
-- **Is a tie at no votes a tie at the cutoff?** Here it isn't. If fewer causes have votes than
-  `--top` asks for, the rest stay plain, or else one vote could light up the whole fish.
-- **What is a root cause?** Here it's a cause that has no deeper cause in any place where it's listed.
-  It turns up under a heading only if it's written there, and not just because a cause that it
-  explains elsewhere is.
-- **Are six colors enough for shared roots?** Here they take six in turn, so a seventh repeats the
-  first, and only their numbers tell them apart. More colors would be harder to tell apart by eye.
+None.
 
 ## Rules that must always hold
 1. A cause touches only the bone it explains and its own smaller bones. Nothing else crosses or
@@ -31,18 +20,24 @@
 - Two causes, headings or voters are the same if they differ only in case, spacing, invisible
   characters, the style of an apostrophe, how an accent was typed, or the punctuation that README.md
   lists. Each card keeps its own spelling, and the key uses the first.
+- Turkish capitals get no special matching, so `IŞIK` and `Işık` are two causes, or two voters.
 - Full stops alone are refused, as a line with no words or as a missing name.
 - Invisible characters never change what a line means, even in its indentation or beside its mark.
 - A line that's repeated under the same parent adds to the same bone, and isn't a second place.
+- A root cause has no deeper cause in any place where it's listed. It turns up under a heading only
+  if it's written there, and not just because a cause that it explains elsewhere is.
+- Shared roots take six colors in turn, so a seventh repeats the first.
 - A cause may be listed under itself, as in a vicious circle. It then recurs, and isn't a root.
 - Causes are numbered from 1 in the order that they're first written. Headings have no numbers.
 - Ribs keep their order, starting at the head, and the first is above the spine. On any bone, the
   first cause is nearest its base.
 - A deeper bone is smaller in its thickness. Its length is whatever its own causes need.
 - Words run from the right if their first letter is in Arabic, Hebrew or a script like them.
+- A vote is a person's name beside a cause. There's no list of those present.
 - A vote counts only for the cause that it's beside, and not for what that cause explains. Votes on
   the problem or a heading are refused. A person may vote for any number of causes.
 - Every place of a recurring cause shows its whole count of votes.
+- A cause with no votes is never highlighted for support, even if fewer have votes than `--top` asks.
 - `--top 0` highlights nothing for its votes.
 - Voters are parted by commas or semicolons, including the Arabic and East Asian ones, and by "and"
   or "&". A separator needs a name on both sides, so `[and Ana]`, `[Ana and, Bo]` and `[Ana and...]`

@@ -95,8 +95,9 @@ is handed over to be written as SVG.
 
 ## What's only tested
 
-- Reading a single line, which includes deciding when two lines name the same cause or person, and
-  which notes are accepted or refused.
+- Reading a single line, which includes dropping its list mark, parting its voters, deciding when two
+  lines name the same cause or person, and which notes are accepted or refused. Generated notes mean
+  the same with any list marks, final full stops, quotes, dashes and separators.
 - Wrapping words, sizing cards, slanting the layout and writing the SVG. Tests read pictures of
   short and long meetings back, and measure them:
   - Only the right strokes touch, and each bone is drawn once, in order, level or slanted by turns,

@@ -20,6 +20,7 @@ test votes_for_x {
   "Late\nA\n x [Ana, Bo]\nB\n x [bo, Cy]"  => 3
   "Late\nA\n x [Ana, ANA]\n x [Ana]"       => 1
   "Late\nA\n x [Sa'id]\nB\n x [Sa‘id]"     => 1
+  "Late\nA\n x [IŞIK]\nB\n x [Işık]"       => 2
   "Late\nA\n x [Ana; Bo]"                  => 2
   "Late\nA\n x [علي، عمر]"                 => 2
   "Late\nA\n x [王、李]\nB\n x [王, 李]"   => 2
