@@ -26,7 +26,7 @@ lines and lines that start with `//` are ignored.
 **List marks.** One mark is ignored at the start of a line, when white space follows it:
 - a bullet, which is any of `- * + • ◦ ▪ ‣ ● ○ ■ –`
 - a label that ends in `.` or `)`, after the digits 0 to 9 in groups joined by full stops (`1.`,
-  `12)`, `2.1.`), one letter from a to z (`a)`), or only the letters i, v and x (`iv.`)
+  `12)`, `2.1.`), one lower-case letter from a to z (`a)`), or only lower-case i, v and x (`iv.`)
 
 Other marks, such as `A.`, `(1)` or `→`, stay in the words, so "J. Smith is away" and "1.5 hour
 queue" are kept whole. Words that look like a mark are taken for one, so write `- 3. Mai` to keep
