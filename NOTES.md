@@ -13,8 +13,13 @@ None.
 4. Each person's vote for a cause counts once, however many places it's written in, and whichever
    separators list them.
 5. The best-supported causes are highlighted, and so is every cause that ties at the cutoff.
-6. A root cause is marked as shared exactly when it's listed under two or more headings.
+6. A root cause is marked as shared exactly when it's listed under two or more headings. With
+   `--trace`, it's exactly when nothing drives it and it drives two or more headings.
 7. Swapping one list mark for another never changes the picture.
+8. No cause is lost in tracing. Each is a root, is part of one, or is driven by one.
+9. A person counts once among a root's backers, however many routes lead to their votes.
+10. Writing a recurring cause's own causes out again in its other places changes no root's backers,
+    headings or rank.
 
 ## Other rules
 - Two causes, headings or voters are the same if they differ only in case, spacing, invisible
@@ -24,21 +29,31 @@ None.
 - Full stops alone are refused, as a line with no words or as a missing name.
 - Invisible characters never change what a line means, even in its indentation or beside its mark.
 - A line that's repeated under the same parent adds to the same bone, and isn't a second place.
-- A root cause has no deeper cause in any place where it's listed. It turns up under a heading only
-  if it's written there, and not just because a cause that it explains elsewhere is.
+- A root cause has no deeper cause in any place where it's listed. Without `--trace`, it turns up
+  under a heading only if it's written there, and not just because a cause that it explains elsewhere
+  is.
 - Shared roots take six colors in turn, so a seventh repeats the first.
-- A cause may be listed under itself, as in a vicious circle. It then recurs, and isn't a root.
+- A cause may be listed under itself, as in a vicious circle. It then recurs, and never gets a
+  diamond. In tracing it's a circle, which is a root if no other cause drives it.
 - Causes are numbered from 1 in the order that they're first written. Headings have no numbers.
 - Ribs keep their order, starting at the head, and the first is above the spine. On any bone, the
   first cause is nearest its base.
 - A deeper bone is smaller in its thickness. Its length is whatever its own causes need.
 - Words run from the right if their first letter is in Arabic, Hebrew or a script like them.
 - A vote is a person's name beside a cause. There's no list of those present.
-- A vote counts only for the cause that it's beside, and not for what that cause explains. Votes on
-  the problem or a heading are refused. A person may vote for any number of causes.
+- A vote counts only for the cause that it's beside, and not for what that cause explains, though it
+  makes the voter a backer of each root behind that cause. Votes on the problem or a heading are
+  refused. A person may vote for any number of causes.
 - Every place of a recurring cause shows its whole count of votes.
 - A cause with no votes is never highlighted for support, even if fewer have votes than `--top` asks.
-- `--top 0` highlights nothing for its votes.
+- `--top 0` highlights nothing for its votes, and picks no root to fix first.
+- The report leaves out an empty section, with the blank line before it. Its words are as first
+  written, with no marks added for their direction. Headings are in the order first written, a
+  circle's causes in order of number, and "Best supported" in the key's order.
+- With `--trace`, a card grows to hold its star or its diamond, so bones may move, and a rib may
+  change sides.
+- With `--trace`, the key's "Fix first" column is left out if there's no such root. The other columns
+  keep their titles, and a dashed cause still lists the headings that it's written under.
 - Voters are parted by commas or semicolons, including the Arabic and East Asian ones, and by "and"
   or "&". A separator needs a name on both sides, so `[and Ana]`, `[Ana and, Bo]` and `[Ana and...]`
   are refused. A comma or a semicolon with an "and" after it is one separator.
