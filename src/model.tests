@@ -69,6 +69,73 @@ pub fn ModelCause.look(self) -> Text {
   looks.join(" ")
 }
 
+pub fn wording(mention: Mention) -> Text { mention.text.words().list().join(" ") }
+
+pub data ModelRoot {
+  numbers: List<Int>,
+  is_circle: Bool,
+  driven: List<Text>,  // The topics of the causes that it drives.
+  backers: Int,
+  headings: List<Text>,  // As they're first written.
+  rank: Int,
+  is_first: Bool,
+}
+
+// Returns the topics of the causes that this one drives.
+pub fn driven_by(mentions: [Mention], topic: Str) -> List<Text> {
+  var driven = List<Text>()
+  loop {
+    known = driven.size
+    for Mention { path, .. } in mentions {
+      if path.size >= 3 and (is_place_of(path, topic) or driven.has(path[path.size - 1])) {
+        driven.push_unique(path[path.size - 2])
+      }
+    }
+
+    if driven.size == known { return driven }
+  }
+}
+
+// Returns the roots in their order.
+pub fn roots_of(mentions: [Mention], top: Int) -> List<ModelRoot> {
+  (bones, causes) = (bones_of(mentions), causes_of(mentions, 1))
+  driven = causes.map(cause => driven_by(mentions, cause.topic))
+  var roots = List<ModelRoot>()
+  for index, cause in causes {
+    drivers = causes.filter(other => driven[other.number - 1].has(cause.topic))
+    if drivers.any(driver => not driven[index].has(driver.topic)) { continue }
+
+    reach = driven[index] + [cause.topic]
+    lines = mentions.filter(mention => reach.any(topic => is_place_of(mention.path, topic)))
+    ribs = lines.filter(line => line.path.size == 2).map(line => [line.path[0]])
+    numbers = if drivers.is_empty() { [cause.number] } else { drivers.map(other => other.number) }
+    if numbers[0] != cause.number { continue }
+
+    roots.push(ModelRoot {
+      numbers,
+      is_circle: not drivers.is_empty(),
+      driven: driven[index],
+      backers: Set.of(lines.flat_map(line => line.voters)).size,
+      headings: bones.filter(bone => ribs.any(rib => bone.path == rib)).map(wording),
+      rank: 0,
+      is_first: false,
+    })
+  }
+
+  roots.sorted_by(root => (-root.backers, -root.headings.size)).map(root => {
+    rank = 1 + roots.count(other => other.backers > root.backers)
+    ModelRoot { ..root, rank, is_first: root.backers > 0 and rank <= top }
+  })
+}
+
+test "sparse meetings have all that they're meant to" {
+  roots = List.filled_by(10, seed => roots_of(samples.sparse_meeting(seed), 3)).flat_map(r => r)
+  expect roots.any(root => root.is_circle and root.numbers.size == 1)
+  expect roots.any(root => root.numbers.size >= 3 and root.is_first)
+  expect roots.any(root => root.headings.size >= 3 and root.driven.size >= 5)
+  expect roots.any(root => root.backers == 0) and roots.any(root => root.rank >= 10)
+}
+
 test "long meetings have all that they're meant to" {
   mentions = samples.long_meeting(0)
   causes = causes_of(mentions, 3)

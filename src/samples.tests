@@ -74,6 +74,24 @@ pub fn long_meeting(seed: Int) -> List<Mention> {
   mentions
 }
 
+// In the other meetings nearly every cause drives every other. This has many separate roots, which
+// include circles of several sizes, and their backers differ.
+pub fn sparse_meeting(seed: Int) -> List<Mention> {
+  var rng = random.new(seed), mentions = List<Mention>()
+  for _ in 0..16 {
+    heading = "{rng.below(5)}"
+    add_mention(edit mentions, :heading, heading, "Topic {heading}", [])
+    var chain = List.filled_by(1 + rng.below(3), _ => rng.below(60))
+    if rng.chance(0.25) { chain.push(chain[0]) }
+    for topic in chain {
+      voters = List.filled_by(rng.below(3), _ => "Voter {rng.below(12)}")
+      add_mention(edit mentions, :deeper, "{topic}", "Topic {topic}", voters)
+    }
+  }
+
+  mentions
+}
+
 pub fn notes_from(mentions: [Mention]) -> Text {
   var notes = "Visas are late\n"
   for Mention { path, text, voters } in mentions {
