@@ -16,6 +16,9 @@ pub fn Cause.recurs(self) -> Bool { @places > 1 }
 
 pub fn Cause.is_shared_root(self) -> Bool { @is_root and @headings.size > 1 }
 
+// The most votes come first, and ties keep their order.
+pub fn by_support(all: [Cause]) -> List<Cause> { all.sorted_by(cause => -cause.votes()) }
+
 spec fn lists(entry: Entry, key: Text) -> Bool { entry.depth >= 2 and entry.key == key }
 
 spec fn is_never_explained(entries: [Entry], key: Text) -> Bool {

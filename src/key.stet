@@ -37,7 +37,7 @@ pub fn draw(entries: [Entry], all: [Cause], all_marks: [Marks]) -> Key {
 
 fn columns(entries: [Entry], all: [Cause], all_marks: [Marks]) -> List<Column> {
   var best = List<Row>(), roots = List<Row>(), repeats = List<Row>()
-  for cause in all.sorted_by(cause => -cause.votes()) {
+  for cause in causes.by_support(all) {
     row = Row { cause, marks: all_marks[cause.number - 1], detail: "" }
     headings = cause.headings.keys()
       .sorted()

@@ -5,6 +5,7 @@ import system
 import ./outline
 import ./picture
 import ./ranking { Top }
+import ./report
 
 // Draws a meeting's notes as a fishbone diagram, in SVG.
 //
@@ -12,8 +13,9 @@ import ./ranking { Top }
 // explains, and its voters in brackets, as in "Hiring freeze [Ana, Bo]".
 data Options {
   notes: cli.FileOrDash?,  // read standard input if it's left out
-  out: cli.FileOrDash?,    // save the picture here instead of printing it
-  top: Top = 3,            // highlight the N causes with the most votes, and any that tie with them
+  out: cli.FileOrDash?,  // save the picture or the report here instead of printing it
+  top: Top = 3,  // highlight the N causes with the most votes, and any that tie with them
+  report: Bool,  // list the roots, and the N to fix first, as text in place of the picture
 }
 
 Options is cli.Cli { notes as "NOTES", out as "-o --out FILE", top as "--top N" }
@@ -52,8 +54,15 @@ fn main() -> u8 {
     return report_error(1, "line {bad.number}: {bad.mistake.advice}")
   }
 
-  svg = picture.draw(entries, options.top)
-  io.save_or_print(options.out?.path(), add => add(svg)) catch e { return report_error(3, "{e}") }
+  output = if options.report {
+    report.write(entries, options.top)
+  } else {
+    picture.draw(entries, options.top)
+  }
+
+  io.save_or_print(options.out?.path(), add => add(output)) catch e {
+    return report_error(3, "{e}")
+  }
 
   0
 }

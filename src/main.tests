@@ -91,3 +91,30 @@ test "the notes outlive any run, however they're passed in" (meeting: Meeting) w
     expect result.exit_code == if out.ends_with("notes") { 2 } else { 0 }
   })
 }
+
+const minutes = "Late\n\nFix first\n1. #2 Freeze [2 backers; drives People · Tools]\n\n"
+  + "Best supported\n#2 Freeze [2 votes; a root]\n"
+
+test "--report prints or saves text in place of the picture" with scenarios {
+  with_tool(() => {
+    expect run_command("notes --report --top 1") == CommandResult { stdout: minutes }
+    expect run_command("--report --top 1 --out minutes", input: notes) == CommandResult {}
+    expect read_file("minutes") == minutes
+  })
+}
+
+test "--report has the picture's refusals and exit codes" with scenarios {
+  (arguments, exit_code) = each(
+    ("-o earlier", 1),
+    ("notes --out notes", 2),
+    ("missing", 2),
+    ("notes --top -1", 2),
+    ("notes -o nowhere/minutes", 3),
+  )
+  with_tool(() => {
+    write_file("earlier", "kept")
+    result = run_command("{arguments} --report", input: "Late [Ana]")
+    expect result.exit_code == exit_code and result == run_command(arguments, input: "Late [Ana]")
+    expect read_file("notes") == notes and read_file("earlier") == "kept"
+  })
+}

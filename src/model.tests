@@ -71,6 +71,10 @@ pub fn ModelCause.look(self) -> Text {
 
 pub fn wording(mention: Mention) -> Text { mention.text.words().list().join(" ") }
 
+pub fn first_wording(mentions: [Mention], topic: Str) -> Text {
+  wording(mentions.filter(mention => is_place_of(mention.path, topic))[0])
+}
+
 pub data ModelRoot {
   numbers: List<Int>,
   is_circle: Bool,

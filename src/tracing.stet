@@ -16,6 +16,17 @@ pub data Root {
 
 pub type Findings {
   pub readonly roots: List<Root>,  // With the best backed first.
+  positions: Map<Int, Int>,  // By a cause's number, where the root that it's part of is in `roots`.
+  links: Chains,
+}
+
+// Returns the root that the cause is, or is part of.
+pub fn Findings.root_of(self, number: Int) -> read Root? { @roots[try @positions.get(number)] }
+
+// Returns the lowest number of each root that has the cause or drives it, in the roots' order.
+pub fn Findings.roots_behind(self, number: Int) -> List<Int> {
+  is_behind = @links.behind([number - 1])
+  @roots.map(root => root.numbers[0]).filter(lowest => is_behind[lowest - 1])
 }
 
 // `by_key` has the causes of `entries`. In the chains, a cause is its number less 1.
@@ -38,7 +49,12 @@ pub fn find_roots(entries: [Entry], by_key: Map<Text, Cause>, top: Top) -> Findi
   })
 
   roots.sort_by(root => (-root.backers, -root.headings.size, root.numbers[0]))
-  Findings { roots }
+  var positions = Map<Int, Int>()
+  for position, root in roots {
+    for number in root.numbers { positions[number] = position }
+  }
+
+  Findings { roots, positions, links }
 }
 
 fn causes_under(entry: Entry, entries: [Entry], by_key: Map<Text, Cause>) -> List<Int> {

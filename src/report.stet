@@ -1,0 +1,48 @@
+// What tracing found, as plain text for the minutes.
+import ./causes { Cause }
+import ./outline { Entry }
+import ./ranking { Top }
+import ./tracing { Findings, Root }
+
+pub fn write(entries: [Entry], top: Top) -> Text {
+  by_key = causes.gather(entries)
+  all = by_key.values()
+  findings = tracing.find_roots(entries, by_key, top)
+  var first = "", others = "", best = ""
+  for root in findings.roots {
+    edit section = if root.is_first { first } else { others }
+    section.add(root_line(root, entries, all))
+  }
+
+  is_best = ranking.highlights(all.map(cause => cause.votes()), top)
+  for cause in causes.by_support(all) {
+    if is_best[cause.number - 1] { best.add(cause_line(cause, findings)) }
+  }
+
+  "{entries[0].text}\n"
+    + titled("Fix first", first)
+    + titled("Other roots", others)
+    + titled("Best supported", best)
+}
+
+fn titled(title: Str, lines: Str) -> Text {
+  if lines == "" { "" } else { "\n{title}\n{lines}" }
+}
+
+fn root_line(root: Root, entries: [Entry], all: [Cause]) -> Text {
+  names = root.numbers.map(number => "#{number} {all[number - 1].text}").join(" + ")
+  kind = if root.is_circle { "circle; " } else { "" }
+  backers = root.backers.with_noun("backer", "backers")
+  headings = root.headings.map(heading => entries[heading].text).join(" · ")
+  "{root.rank}. {names} [{kind}{backers}; drives {headings}]\n"
+}
+
+fn cause_line(cause: Cause, findings: Findings) -> Text {
+  origin = if findings.root_of(cause.number) is none {
+    "from {findings.roots_behind(cause.number).map(number => "#{number}").join(", ")}"
+  } else {
+    "a root"
+  }
+
+  "#{cause.number} {cause.text} [{cause.votes().with_noun("vote", "votes")}; {origin}]\n"
+}
