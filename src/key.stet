@@ -6,6 +6,7 @@ import ./direction
 import ./lettering { Font }
 import ./marks { Marks }
 import ./outline { Entry }
+import ./tracing { Findings }
 
 const column_width = 400
 const text_width = 320
@@ -21,9 +22,9 @@ data Column { title: Text, sample: Marks, rows: List<Row> }
 pub data Key { html: Html, width: Int, height: Int }
 
 // `all_marks` has an item for each cause in `all`. A highlight that no cause has is left out.
-pub fn draw(entries: [Entry], all: [Cause], all_marks: [Marks]) -> Key {
+pub fn draw(entries: [Entry], all: [Cause], all_marks: [Marks], findings: Findings?) -> Key {
   var key = Key { html: "", width: 0, height: 0 }
-  for column in columns(entries, all, all_marks) {
+  for column in columns(entries, all, all_marks, findings) {
     if column.rows.is_empty() { continue }
 
     (html, height) = column.draw(F64(key.width))
@@ -35,14 +36,16 @@ pub fn draw(entries: [Entry], all: [Cause], all_marks: [Marks]) -> Key {
   key
 }
 
-fn columns(entries: [Entry], all: [Cause], all_marks: [Marks]) -> List<Column> {
+fn columns(
+  entries: [Entry],
+  all: [Cause],
+  all_marks: [Marks],
+  findings: Findings?,
+) -> List<Column> {
   var best = List<Row>(), roots = List<Row>(), repeats = List<Row>()
   for cause in causes.by_support(all) {
     row = Row { cause, marks: all_marks[cause.number - 1], detail: "" }
-    headings = cause.headings.keys()
-      .sorted()
-      .map(heading => direction.marked(entries[heading].text))
-      .join(" · ")
+    headings = listed(cause.headings.keys().sorted(), entries)
     if row.marks.is_best {
       best.push(Row { ..row, detail: cause.votes().with_noun("vote", "votes") })
     }
@@ -50,7 +53,15 @@ fn columns(entries: [Entry], all: [Cause], all_marks: [Marks]) -> List<Column> {
     match row.marks.recurrence {
       :once => {}
       :repeated => repeats.push(Row { ..row, detail: "{cause.places} places, under {headings}" })
-      :shared_root(_) => roots.push(Row { ..row, detail: "Under {headings}" })
+      :shared_root(_) => {
+        detail = if findings is some(traced) and traced.root_of(cause.number) is some(root) {
+          "Drives {listed(root.headings, entries)}"
+        } else {
+          "Under {headings}"
+        }
+
+        roots.push(Row { ..row, detail })
+      }
     }
   }
 
@@ -67,6 +78,10 @@ fn columns(entries: [Entry], all: [Cause], all_marks: [Marks]) -> List<Column> {
       rows: repeats,
     },
   ]
+}
+
+fn listed(headings: [Int], entries: [Entry]) -> Text {
+  headings.map(heading => direction.marked(entries[heading].text)).join(" · ")
 }
 
 // Returns its height too.

@@ -2,10 +2,12 @@
 import cli
 import io
 import system
+import ./causes
 import ./outline
 import ./picture
 import ./ranking { Top }
 import ./report
+import ./tracing
 
 // Draws a meeting's notes as a fishbone diagram, in SVG.
 //
@@ -16,6 +18,7 @@ data Options {
   out: cli.FileOrDash?,  // save the picture or the report here instead of printing it
   top: Top = 3,  // highlight the N causes with the most votes, and any that tie with them
   report: Bool,  // list the roots, and the N to fix first, as text in place of the picture
+  trace: Bool,  // mark the roots that drive several headings
 }
 
 Options is cli.Cli { notes as "NOTES", out as "-o --out FILE", top as "--top N" }
@@ -56,6 +59,9 @@ fn main() -> u8 {
 
   output = if options.report {
     report.write(entries, options.top)
+  } else if options.trace {
+    findings = tracing.find_roots(entries, causes.gather(entries), options.top)
+    picture.draw(entries, options.top, findings)
   } else {
     picture.draw(entries, options.top)
   }

@@ -1,6 +1,6 @@
 // These tests run the real main on a simulated machine.
 import server/scenarios { CommandResult, read_file, run_command, write_file }
-import ./samples { Meeting, notes_of }
+import ./samples { Meeting, notes_of, picture_of }
 
 const notes = "Late\nPeople\n  Leave [Ana]\n    Freeze [Ana, Bo]\nTools\n  Freeze [Bo]\n"
 
@@ -116,5 +116,16 @@ test "--report has the picture's refusals and exit codes" with scenarios {
     result = run_command("{arguments} --report", input: "Late [Ana]")
     expect result.exit_code == exit_code and result == run_command(arguments, input: "Late [Ana]")
     expect read_file("notes") == notes and read_file("earlier") == "kept"
+  })
+}
+
+test "--trace draws the findings, unless --report is given too" with scenarios {
+  with_tool(() => {
+    for top in [0, 1] {
+      expect run_command("notes --trace --top {top}")
+        == CommandResult { stdout: picture_of(notes, top, is_traced: true) }
+    }
+
+    expect run_command("notes --trace --report --top 1") == CommandResult { stdout: minutes }
   })
 }

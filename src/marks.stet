@@ -5,6 +5,7 @@ import ./canvas { Point, ink, paper }
 import ./causes { Cause }
 import ./lettering { Font }
 import ./ranking { Top }
+import ./tracing { Findings }
 
 pub const figure_font = Font { size: 11, is_bold: true }
 const best_fill = "#ffd866"
@@ -17,25 +18,48 @@ pub type Recurrence = once | repeated | shared_root(color: Text)
 
 pub data Marks { is_best: Bool = false, recurrence: Recurrence = :once }
 
-// These are the marks that `cause` has earned, among `all`.
-pub spec fn are_earned(marks: Marks, cause: Cause, all: [Cause], top: Int) -> Bool {
-  marks.is_best == (cause.votes() > 0 and all.count(other => other.votes() > cause.votes()) < top)
-    and (marks.recurrence is :shared_root(_)) == cause.is_shared_root()
-    and (marks.recurrence is :repeated) == (cause.recurs() and not cause.is_shared_root())
+// Tracing goes by the headings that a root drives, and not by those that it's written under.
+spec fn earns_diamond(cause: Cause, findings: Findings?) -> Bool {
+  if findings is some(traced) {
+    traced.root_of(cause.number) is some(root) and not root.is_circle and root.headings.size >= 2
+  } else {
+    cause.is_shared_root()
+  }
 }
 
-spec fn shared_roots_in(all: [Cause]) -> Int { all.count(cause => cause.is_shared_root()) }
+// These are the marks that `cause` has earned, among `all`.
+pub spec fn are_earned(
+  marks: Marks,
+  cause: Cause,
+  all: [Cause],
+  top: Int,
+  findings: Findings?,
+) -> Bool {
+  marks.is_best == (cause.votes() > 0 and all.count(other => other.votes() > cause.votes()) < top)
+    and (marks.recurrence is :shared_root(_)) == earns_diamond(cause, findings)
+    and (marks.recurrence is :repeated) == (cause.recurs() and not earns_diamond(cause, findings))
+}
 
-// Returns the marks of each cause, in the same order.
-pub fn assign(all: [Cause], top: Top) -> List<Marks> {
+spec fn shared_roots_in(all: [Cause], findings: Findings?) -> Int {
+  all.count(cause => earns_diamond(cause, findings))
+}
+
+fn is_shared_root(cause: Cause, findings: Findings?) -> Bool {
+  traced = findings else return cause.is_shared_root()
+  root = traced.root_of(cause.number) else return false
+  not root.is_circle and root.headings.size > 1
+}
+
+// Returns the marks of each cause, in the same order. Only a traced picture has `findings`.
+pub fn assign(all: [Cause], top: Top, findings: Findings?) -> List<Marks> {
   claim result.size == all.size
-  claim every i, cause in all { are_earned(result[i], cause, all, top) }
+  claim every i, cause in all { are_earned(result[i], cause, all, top, findings) }
 
   // Two shared roots have the same color only if they're six or more apart in turn.
   claim every j in 0..all.size {
     every i in 0..j {
-      if all[i].is_shared_root() and result[i].recurrence == result[j].recurrence {
-        shared_roots_in(all[i..j]) >= 6
+      if earns_diamond(all[i], findings) and result[i].recurrence == result[j].recurrence {
+        shared_roots_in(all[i..j], findings) >= 6
       }
     }
   }
@@ -43,16 +67,16 @@ pub fn assign(all: [Cause], top: Top) -> List<Marks> {
   best = ranking.highlights(all.map(cause => cause.votes()), top)
   var marks = List<Marks>(), roots = 0
   for index, cause in all {
-    invariant marks.size == index and roots == shared_roots_in(all[..index])
-    invariant every i in 0..index { are_earned(marks[i], all[i], all, top) }
+    invariant marks.size == index and roots == shared_roots_in(all[..index], findings)
+    invariant every i in 0..index { are_earned(marks[i], all[i], all, top, findings) }
     invariant every i in 0..index {
       if marks[i].recurrence is :shared_root(color) {
-        color == root_colors[shared_roots_in(all[..i]) % 6]
+        color == root_colors[shared_roots_in(all[..i], findings) % 6]
       }
     }
 
     var recurrence: Recurrence = if cause.recurs() { :repeated } else { :once }
-    if cause.is_shared_root() {
+    if is_shared_root(cause, findings) {
       recurrence = :shared_root(root_colors[roots % root_colors.size])
       roots += 1
     }

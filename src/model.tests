@@ -62,7 +62,7 @@ pub fn causes_of(mentions: [Mention], top: Int) -> List<ModelCause> {
 pub fn ModelCause.look(self) -> Text {
   var looks = List<Text>()
   if @is_best { looks.push("gold") }
-  if @places > 1 {
+  if @places > 1 or @is_shared_root {
     looks.push(if @is_shared_root { "diamond" } else { "dashed" })
   }
 
@@ -129,6 +129,18 @@ pub fn roots_of(mentions: [Mention], top: Int) -> List<ModelRoot> {
   roots.sorted_by(root => (-root.backers, -root.headings.size)).map(root => {
     rank = 1 + roots.count(other => other.backers > root.backers)
     ModelRoot { ..root, rank, is_first: root.backers > 0 and rank <= top }
+  })
+}
+
+// Returns the causes as a traced picture marks them.
+pub fn traced_causes_of(mentions: [Mention], top: Int) -> List<ModelCause> {
+  roots = roots_of(mentions, top)
+  causes_of(mentions, top).map(cause => {
+    own = roots.filter(root => root.numbers.has(cause.number))
+    ModelCause {
+      ..cause,
+      is_shared_root: own.any(root => not root.is_circle and root.headings.size >= 2),
+    }
   })
 }
 

@@ -10,6 +10,7 @@ import ./marks
 import ./outline { Entry }
 import ./packing { Piece }
 import ./ranking { Top }
+import ./tracing { Findings }
 
 const margin = 36
 
@@ -17,21 +18,28 @@ data Bounds { left: Int, right: Int, top: Int, bottom: Int }
 
 // The card is made from this entry's own words, and has the number, the votes and the marks of the
 // cause that the entry lists.
-spec fn is_card_of(card: Card, entry: Entry, by_key: Map<Text, Cause>, top: Int) -> Bool {
+spec fn is_card_of(
+  card: Card,
+  entry: Entry,
+  by_key: Map<Text, Cause>,
+  top: Int,
+  findings: Findings?,
+) -> Bool {
   match card {
     :heading(_) => entry.depth == 1 and card == cards.for_heading(entry.text)
     :cause(_, tags) => entry.depth >= 2
       and by_key.get(entry.key) is some(cause)
       and card == cards.for_cause(entry.text, entry.depth, cause, tags.marks)
       and cards.are_tags_of(tags, cause)
-      and marks.are_earned(tags.marks, cause, by_key.values(), top)
+      and marks.are_earned(tags.marks, cause, by_key.values(), top, findings)
   }
 }
 
-pub fn draw(entries: [Entry], top: Top) -> Text {
+// With `findings`, the picture also shows what tracing these entries found.
+pub fn draw(entries: [Entry], top: Top, findings: Findings? = none) -> Text {
   proved require outline.is_tree(entries)
   claim before Card.draw(card, bone, _) {
-    is_card_of(card, entries[bone], causes.gather(entries), top)
+    is_card_of(card, entries[bone], causes.gather(entries), top, findings)
   }
 
   // Nothing that was laid out is passed over.
@@ -44,15 +52,15 @@ pub fn draw(entries: [Entry], top: Top) -> Text {
   }
 
   claim key.draw called
-  claim before key.draw(_, listed, listed_marks) {
+  claim before key.draw(_, listed, listed_marks, _) {
     identical(listed, causes.gather(entries).values()) and every cause in listed {
-      marks.are_earned(listed_marks[cause.number - 1], cause, listed, top)
+      marks.are_earned(listed_marks[cause.number - 1], cause, listed, top, findings)
     }
   }
 
   by_key = causes.gather(entries)
   all = by_key.values()
-  all_marks = marks.assign(all, top)
+  all_marks = marks.assign(all, top, findings)
   entry_cards: List<Card?> = entries.map(entry => match entry.depth {
     0 => none
     1 => cards.for_heading(entry.text)
@@ -86,7 +94,7 @@ pub fn draw(entries: [Entry], top: Top) -> Text {
   }
 
   var body: Html = "{lines}{labels}{head.draw()}", bounds = bounds_of(pieces, head)
-  add_key(key.draw(entries, all, all_marks), edit body, edit bounds)
+  add_key(key.draw(entries, all, all_marks, findings), edit body, edit bounds)
   document(entries[0].text, bounds, body)
 }
 

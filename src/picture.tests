@@ -1,5 +1,7 @@
 import ./model
-import ./samples { Meeting, Mention, long_meeting, notes_from, notes_of, short_meeting }
+import ./samples {
+  Meeting, Mention, long_meeting, notes_from, notes_of, picture_of, short_meeting, sparse_meeting,
+}
 import ./viewer {
   Figure, all_between, card_figure, group, line_figure, look_of, number_in, numbers_in, overlaps,
   touches, unbroken, words_from_the_right, words_in,
@@ -240,9 +242,15 @@ test "words of any length keep off a card's number and its votes, on both sides 
   expect_everything_in_its_place("Late\nA\n {cause}\n  {cause}\nB\n {cause}\n  {cause}")
 }
 
-fn expect_cards_to_match_the_model(mentions: [Mention], top: Top) {
-  (bones, modeled) = (model.bones_of(mentions), model.causes_of(mentions, top))
-  svg = draw(outline.parse(notes_from(mentions)), top)
+fn expect_cards_to_match_the_model(mentions: [Mention], top: Top, is_traced: Bool = false) {
+  bones = model.bones_of(mentions)
+  modeled = if is_traced {
+    model.traced_causes_of(mentions, top)
+  } else {
+    model.causes_of(mentions, top)
+  }
+
+  svg = picture_of(notes_from(mentions), top, is_traced)
   expect svg.count("<line ") == bones.size + 1 and svg.count("id=\"card-") == bones.size + 1
   for index, bone in bones {
     card = group(svg, "card-{index + 1}")
@@ -271,6 +279,24 @@ test "each card's words, number, votes and highlights match a plain model" (
 
 test "a long meeting's cards match the model too" (seed: u16, top: SmallTop) {
   expect_cards_to_match_the_model(long_meeting(seed), top)
+}
+
+test "a traced picture's cards match the model too" (meeting: Meeting, seed: u16, top: SmallTop) {
+  expect_cards_to_match_the_model(short_meeting(meeting), top, is_traced: true)
+  expect_cards_to_match_the_model(sparse_meeting(seed), top, is_traced: true)
+}
+
+fn traced_looks(notes: Str, top: Top = 0) -> List<Text> {
+  svg = picture_of(notes, top, is_traced: true)
+  List.filled_by(svg.count("id=\"card-") - 1, index => look_of(group(svg, "card-{index + 1}")))
+}
+
+test traced_looks {
+  "Late\nA\n x\n  y\nB\n x"       => ["", "dashed", "diamond", "", "dashed"]
+  "Late\nA\n x\nB\n x"            => ["", "diamond", "", "diamond"]
+  "Late\nA\n x\n y\n  x"          => ["", "dashed", "", "dashed"]
+  "Late\nA\n x\n  x\nB\n x"       => ["", "dashed", "dashed", "", "dashed"]
+  "Late\nA\n x\n  y\n   x\nB\n x" => ["", "dashed", "", "dashed", "", "dashed"]
 }
 
 test "each card of a long chain shows its own words" {
