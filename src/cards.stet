@@ -44,7 +44,12 @@ pub fn Card.extent(self) -> Extent {
   (width, height) = match self {
     :heading(words) => (words.width() + 4 * padding, words.height() + 14)
     :cause(words, tags) => (
-      2 * padding + tags.number_width() + spacing + words.width() + tags.votes_width(),
+      2 * padding
+        + tags.number_width()
+        + spacing
+        + words.width()
+        + tags.votes_width()
+        + tags.star_width(),
       max(words.height(), 22) + 8,
     )
   }
@@ -68,6 +73,8 @@ pub fn Card.draw(self, bone: Int, area: Area) -> Html {
       contents.add(tags.marks.draw_badge(tags.number, right_of(left, padding)))
       contents.add(canvas.paragraph(words, words_start, lean, ink))
       contents.add(tags.draw_votes(right_of(words_start, words.width() + spacing)))
+      star_start = words.width() + tags.votes_width() + spacing
+      contents.add(tags.marks.draw_star(right_of(words_start, star_start + marks.star_width / 2)))
       "<g id=\"card-{bone}\">{contents}</g>\n"
     }
   }
@@ -79,6 +86,10 @@ fn Tags.number_width(self) -> Int { @marks.badge_width(@number) }
 
 fn Tags.votes_width(self) -> Int {
   if @votes is some(votes) { spacing + 11 + votes.width } else { 0 }
+}
+
+fn Tags.star_width(self) -> Int {
+  if @marks.has_star { spacing + marks.star_width } else { 0 }
 }
 
 // A sticky dot, and how many people gave one.

@@ -65,7 +65,9 @@ fn columns(
     }
   }
 
+  first = if findings is some(traced) { rows_to_fix(traced, all, all_marks) } else { [] }
   [
+    Column { title: "Fix first", sample: Marks { has_star: true }, rows: first },
     Column { title: "Best supported", sample: Marks { is_best: true }, rows: best },
     Column {
       title: "Root causes under several headings",
@@ -80,6 +82,23 @@ fn columns(
   ]
 }
 
+// A circle has a row for each of its causes, and they read on from one to the next.
+fn rows_to_fix(findings: Findings, all: [Cause], all_marks: [Marks]) -> List<Row> {
+  var rows = List<Row>()
+  for root in findings.roots {
+    if not root.is_first { continue }
+
+    kind = if root.is_circle { "circle · " } else { "" }
+    summary = "Rank {root.rank} · {kind}{root.backers.with_noun("backer", "backers")}"
+    for at, number in root.numbers {
+      detail = if at + 1 < root.numbers.size { "in a circle with" } else { summary }
+      rows.push(Row { cause: all[number - 1], marks: all_marks[number - 1], detail })
+    }
+  }
+
+  rows
+}
+
 fn listed(headings: [Int], entries: [Entry]) -> Text {
   headings.map(heading => direction.marked(entries[heading].text)).join(" · ")
 }
@@ -88,6 +107,7 @@ fn listed(headings: [Int], entries: [Entry]) -> Text {
 fn Column.draw(self, left: F64) -> (Html, Int) {
   sample = [(0.0, 0.0), (28.0, 0.0), (38.0, 20.0), (10.0, 20.0)]
   var html = @sample.draw_shape(sample.map(((x, y)) => Point { x: left + x, y })), bottom = 24
+  html.add(@sample.draw_star(Point { x: left + 19.0, y: 10.0 }))
   html.add(canvas.text(title_font.line(@title), title_font, Point { x: left + 52.0, y: 10.0 }, ink))
   for row in @rows {
     top = bottom + 12

@@ -1,7 +1,6 @@
 // These tests read the key out of a whole picture.
 import ./model
 import ./outline
-import ./picture
 import ./samples {
   Meeting, Mention, long_meeting, notes_from, notes_of, picture_of, short_meeting, sparse_meeting,
 }
@@ -10,14 +9,17 @@ import ./viewer {
   text_figures, touches, unbroken, words_in,
 }
 
-fn expect_the_key_in_its_place(notes: Str) {
+fn expect_the_key_in_its_place(notes: Str, is_traced: Bool = false) {
   entries = outline.parse(notes)
-  svg = picture.draw(entries, 3)
+  svg = picture_of(notes, 3, is_traced)
   if not svg.contains("id=\"key\"") { return }
 
   markup = group(svg, "key")
   panel = rect_figure(markup)
-  for figure in text_figures(markup) + badge_figures(markup) { expect panel.surrounds(figure) }
+  for figure in text_figures(markup) + badge_figures(markup) + viewer.star_figures(markup) {
+    expect panel.surrounds(figure)
+  }
+
   viewer.expect_legible(markup)
 
   placed = panel.translated(markup)
@@ -40,6 +42,32 @@ test "a long meeting's key is in its place too" {
 test "the key is in its place when it's wider than the fish, or the head is the lowest part" {
   problem = "word ".repeat(each(1, 300))
   expect_the_key_in_its_place("{problem}\nA\n x [Ana]\n y\n  z\nB\n x\n y")
+}
+
+test "a traced picture's key is in its place too" (meeting: Meeting) {
+  expect_the_key_in_its_place(notes_of(meeting), is_traced: true)
+}
+
+test "so is that of a traced meeting with many roots" {
+  expect_the_key_in_its_place(notes_from(sparse_meeting(each(0..3))), is_traced: true)
+}
+
+test "a traced key starts with the roots to fix first, under the only star in it" {
+  notes = "Late\nStaff\n  Too few officers [Ana, Bo]\n    Hiring freeze [Cy]\n"
+    + "Systems\n  Too few officers [Ana]\n  Rework [Di]\n    Haste\n      Rework\n"
+  markup = group(picture_of(notes, 2, is_traced: true), "key")
+  expect words_in(markup)
+    == "Fix first 2 Hiring freeze Rank 1 · 3 backers "
+      + "3 Rework in a circle with 4 Haste Rank 2 · circle · 1 backer "
+      + "Best supported 1 Too few officers 2 votes 2 Hiring freeze 1 vote 3 Rework 1 vote "
+      + "Root causes under several headings 2 Hiring freeze Drives Staff · Systems "
+      + "Other causes that recur 1 Too few officers 2 places, under Staff · Systems "
+      + "3 Rework 2 places, under Systems"
+  expect viewer.star_figures(markup).size == 1
+  expect viewer.star_figures(markup.cut_text("Fix first").0).size == 1
+
+  unranked = picture_of(notes, 0, is_traced: true)
+  expect viewer.star_figures(unranked).is_empty() and not unranked.contains("Fix first")
 }
 
 fn modeled_key(mentions: [Mention], top: Int, is_traced: Bool) -> Text {
@@ -71,7 +99,14 @@ fn modeled_key(mentions: [Mention], top: Int, is_traced: Bool) -> Text {
     }
   }
 
-  var words = ""
+  var words = if traced.any(root => root.is_first) { "Fix first " } else { "" }
+  for root in traced.filter(root => root.is_first) {
+    names = root.numbers.map(n => "{n} {model.first_wording(mentions, modeled[n - 1].topic)}")
+    words.add("{names.join(" in a circle with ")} Rank {root.rank} · ")
+    if root.is_circle { words.add("circle · ") }
+    words.add("{root.backers.with_noun("backer", "backers")} ")
+  }
+
   if best != "" { words.add("Best supported {best}") }
   if roots != "" { words.add("Root causes under several headings {roots}") }
   if repeats != "" { words.add("Other causes that recur {repeats}") }

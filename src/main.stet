@@ -18,7 +18,7 @@ data Options {
   out: cli.FileOrDash?,  // save the picture or the report here instead of printing it
   top: Top = 3,  // highlight the N causes with the most votes, and any that tie with them
   report: Bool,  // list the roots, and the N to fix first, as text in place of the picture
-  trace: Bool,  // mark the roots that drive several headings
+  trace: Bool,  // star the N roots to fix first, and mark those that drive several headings
 }
 
 Options is cli.Cli { notes as "NOTES", out as "-o --out FILE", top as "--top N" }

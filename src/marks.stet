@@ -1,5 +1,6 @@
 // How a cause is highlighted. Support is shown by the fill and recurrence by the border and the
-// badge, so a cause can show both, and they can be told apart without color.
+// badge, so a cause can show both, and they can be told apart without color. A root to fix first
+// has a star as well.
 import markup
 import ./canvas { Point, ink, paper }
 import ./causes { Cause }
@@ -10,13 +11,15 @@ import ./tracing { Findings }
 pub const figure_font = Font { size: 11, is_bold: true }
 const best_fill = "#ffd866"
 const repeated_color = "#46708f"
+const star_color = "#c62828"
+pub const star_width = 18
 
 // Each shared root takes the next color, so that its places are easy to match by eye.
 const root_colors: List<Text> = ["#c2185b", "#00796b", "#6a3fb5", "#1565c0", "#4b7a12", "#a33b00"]
 
 pub type Recurrence = once | repeated | shared_root(color: Text)
 
-pub data Marks { is_best: Bool = false, recurrence: Recurrence = :once }
+pub data Marks { is_best: Bool = false, recurrence: Recurrence = :once, has_star: Bool = false }
 
 // Tracing goes by the headings that a root drives, and not by those that it's written under.
 spec fn earns_diamond(cause: Cause, findings: Findings?) -> Bool {
@@ -25,6 +28,10 @@ spec fn earns_diamond(cause: Cause, findings: Findings?) -> Bool {
   } else {
     cause.is_shared_root()
   }
+}
+
+spec fn earns_star(cause: Cause, findings: Findings?) -> Bool {
+  findings is some(traced) and traced.root_of(cause.number) is some(root) and root.is_first
 }
 
 // These are the marks that `cause` has earned, among `all`.
@@ -38,6 +45,7 @@ pub spec fn are_earned(
   marks.is_best == (cause.votes() > 0 and all.count(other => other.votes() > cause.votes()) < top)
     and (marks.recurrence is :shared_root(_)) == earns_diamond(cause, findings)
     and (marks.recurrence is :repeated) == (cause.recurs() and not earns_diamond(cause, findings))
+    and marks.has_star == earns_star(cause, findings)
 }
 
 spec fn shared_roots_in(all: [Cause], findings: Findings?) -> Int {
@@ -81,7 +89,9 @@ pub fn assign(all: [Cause], top: Top, findings: Findings?) -> List<Marks> {
       roots += 1
     }
 
-    marks.push(Marks { is_best: best[index], recurrence })
+    has_star =
+      findings is some(traced) and traced.root_of(cause.number) is some(root) and root.is_first
+    marks.push(Marks { is_best: best[index], recurrence, has_star })
   }
 
   marks
@@ -99,6 +109,27 @@ pub fn Marks.draw_shape(self, corners: [Point]) -> Html {
     <polygon points="{canvas.point_list(corners)}" fill="{fill}" stroke="{stroke}" stroke-width="{thickness}" stroke-dasharray="{dashes}"/>
 
     """
+}
+
+// From its middle, clockwise from the top.
+const star_corners = [
+  (0.0, -9.0),
+  (2.25, -2.5),
+  (9.0, -2.25),
+  (3.5, 1.75),
+  (5.5, 8.0),
+  (0.0, 4.25),
+  (-5.5, 8.0),
+  (-3.5, 1.75),
+  (-9.0, -2.25),
+  (-2.25, -2.5),
+]
+
+pub fn Marks.draw_star(self, middle: Point) -> Html {
+  if not @has_star { return "" }
+
+  corners = star_corners.map(((x, y)) => Point { x: middle.x + x, y: middle.y + y })
+  "<polygon class=\"star\" points=\"{canvas.point_list(corners)}\" fill=\"{star_color}\"/>\n"
 }
 
 pub fn Marks.badge_width(self, number: Int) -> Int {

@@ -9,6 +9,7 @@ pub data ModelCause {
   places: Int,
   is_best: Bool,
   is_shared_root: Bool,
+  has_star: Bool = false,
 }
 
 // Returns the first mention of each place. The picture numbers these bones from 1.
@@ -66,6 +67,7 @@ pub fn ModelCause.look(self) -> Text {
     looks.push(if @is_shared_root { "diamond" } else { "dashed" })
   }
 
+  if @has_star { looks.push("star") }
   looks.join(" ")
 }
 
@@ -140,6 +142,7 @@ pub fn traced_causes_of(mentions: [Mention], top: Int) -> List<ModelCause> {
     ModelCause {
       ..cause,
       is_shared_root: own.any(root => not root.is_circle and root.headings.size >= 2),
+      has_star: own.any(root => root.is_first),
     }
   })
 }

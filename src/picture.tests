@@ -131,9 +131,9 @@ test "the fourth why has a smaller bone than the third" {
   expect line_figure(svg, 5).radius < line_figure(svg, 4).radius
 }
 
-fn expect_only_family_touches(notes: Str) {
+fn expect_only_family_touches(notes: Str, is_traced: Bool = false) {
   entries = outline.parse(notes)
-  svg = svg_of(notes)
+  svg = picture_of(notes, 3, is_traced)
   lines = List.filled_by(entries.size, bone => line_figure(svg, bone))
   outlines = List.filled_by(entries.size, bone => card_figure(svg, bone))
   for a, entry in entries {
@@ -156,14 +156,17 @@ fn expect_only_family_touches(notes: Str) {
 fn expect_nothing_over_the_words(markup: Str, card: Figure) {
   viewer.expect_legible(markup)
   for badge in viewer.badge_figures(markup) { expect badge.points.all(p => card.contains(p)) }
+  stars = viewer.star_figures(markup)
+  expect stars.all(star => card.surrounds(star))
   if markup.contains("<circle") {
     dot = viewer.circle_figure(markup)
+    expect not stars.any(star => touches(star, dot))
     expect card.surrounds(dot) and not viewer.text_figures(markup).any(line => overlaps(line, dot))
   }
 }
 
-fn expect_everything_in_its_place(notes: Str) {
-  svg = svg_of(notes)
+fn expect_everything_in_its_place(notes: Str, is_traced: Bool = false) {
+  svg = picture_of(notes, 3, is_traced)
   [left, top, width, height] = numbers_in(svg, "viewBox") else panic("a viewBox has four numbers")
   for bone in 0..outline.parse(notes).size {
     card = card_figure(svg, bone)
@@ -242,6 +245,27 @@ test "words of any length keep off a card's number and its votes, on both sides 
   expect_everything_in_its_place("Late\nA\n {cause}\n  {cause}\nB\n {cause}\n  {cause}")
 }
 
+test "a traced picture's bones touch only their own family, and its stars are inside their cards" (
+  meeting: Meeting,
+) {
+  expect_only_family_touches(notes_of(meeting), is_traced: true)
+  expect_everything_in_its_place(notes_of(meeting), is_traced: true)
+}
+
+test "so do those of a traced meeting with many roots" {
+  notes = notes_from(sparse_meeting(each(0..3)))
+  expect_only_family_touches(notes, is_traced: true)
+  expect_everything_in_its_place(notes, is_traced: true)
+}
+
+test "a star keeps off words of any length, with or without votes, on both sides of the spine" {
+  text = each("late ", "WWW ", "Aufenthalt", "签证").repeat(each(1..16))
+  cause = "{text} [{List.filled_by(each(0, 1, 100), n => "Voter {n}").join(", ")}]"
+  notes = "Late\nA\n {cause}\n b [Ana]\n  {cause}\nB\n {cause}\n b\n  {cause}"
+  expect traced_looks(notes, 3).count(look => look.ends_with("star")) == 4
+  expect_everything_in_its_place(notes, is_traced: true)
+}
+
 fn expect_cards_to_match_the_model(mentions: [Mention], top: Top, is_traced: Bool = false) {
   bones = model.bones_of(mentions)
   modeled = if is_traced {
@@ -297,6 +321,13 @@ test traced_looks {
   "Late\nA\n x\n y\n  x"          => ["", "dashed", "", "dashed"]
   "Late\nA\n x\n  x\nB\n x"       => ["", "dashed", "dashed", "", "dashed"]
   "Late\nA\n x\n  y\n   x\nB\n x" => ["", "dashed", "", "dashed", "", "dashed"]
+}
+
+test "every card of a root to fix first has a star, in a circle too" {
+  notes = "Late\nA\n x [Ana, Bo]\n  y\n   x\n z [Cy]\n w\nB\n z"
+  expect traced_looks(notes, 1)
+    == ["", "gold dashed star", "star", "gold dashed star", "diamond", "", "", "diamond"]
+  expect traced_looks(notes, 9)[4..] == ["gold diamond star", "", "", "gold diamond star"]
 }
 
 test "each card of a long chain shows its own words" {

@@ -36,6 +36,7 @@ pub fn look_of(card: Str) -> Text {
   if card.contains("#ffd866") { looks.push("gold") }
   if card.contains("5 4") { looks.push("dashed") }
   if card.contains("<path") { looks.push("diamond") }
+  if card.contains("class=\"star\"") { looks.push("star") }
   looks.join(" ")
 }
 
@@ -69,6 +70,11 @@ pub fn card_figure(svg: Str, bone: Int) -> Figure {
     points: points_of(numbers_in(polygon, "points")),
     radius: (numbers_in(polygon, "stroke-width").first() else 1.0) / 2.0,
   }
+}
+
+pub fn star_figures(markup: Str) -> List<Figure> {
+  all_between(markup, "<polygon class=\"star\"", "/>")
+    .map(star => Figure { points: points_of(numbers_in(star, "points")), radius: 0.0 })
 }
 
 // Follows the first path in the markup, and cuts each curve into short lines.
@@ -234,7 +240,8 @@ fn expect_words_to_stand_out(markup: Str) {
   }
 }
 
-// Each badge holds one number, and no other words overlap a badge or each other.
+// Each badge holds one number, and no other words overlap a badge or each other. A star is clear of
+// them all.
 pub fn expect_legible(markup: Str) {
   expect_words_to_stand_out(markup)
   (lines, badges) = (text_figures(markup), badge_figures(markup))
@@ -250,6 +257,10 @@ pub fn expect_legible(markup: Str) {
 
   for index, line in lines {
     expect not lines[..index].any(other => overlaps(line, other))
+  }
+
+  for star in star_figures(markup) {
+    expect not (lines + badges).any(other => touches(star, other))
   }
 
   for index, badge in badges {
