@@ -29,10 +29,13 @@ fn titled(title: Str, lines: Str) -> Text {
   if lines == "" { "" } else { "\n{title}\n{lines}" }
 }
 
+// Unlike `with_noun`, this puts no commas in the number, just as there are none in a rank.
+fn counted(count: Int, noun: Str) -> Text { "{count} {noun}{if count == 1 { "" } else { "s" }}" }
+
 fn root_line(root: Root, entries: [Entry], all: [Cause]) -> Text {
   names = root.numbers.map(number => "#{number} {all[number - 1].text}").join(" + ")
   kind = if root.is_circle { "circle; " } else { "" }
-  backers = root.backers.with_noun("backer", "backers")
+  backers = counted(root.backers, "backer")
   headings = root.headings.map(heading => entries[heading].text).join(" · ")
   "{root.rank}. {names} [{kind}{backers}; drives {headings}]\n"
 }
@@ -44,5 +47,5 @@ fn cause_line(cause: Cause, findings: Findings) -> Text {
     "a root"
   }
 
-  "#{cause.number} {cause.text} [{cause.votes().with_noun("vote", "votes")}; {origin}]\n"
+  "#{cause.number} {cause.text} [{counted(cause.votes(), "vote")}; {origin}]\n"
 }

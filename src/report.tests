@@ -170,6 +170,12 @@ test "forty layers, whose routes double at each, are traced at once" {
     """
 }
 
+test "a count of a thousand or more has no commas" {
+  voters = List.filled_by(1000, n => "Voter {n}").join(", ")
+  expect report_on("Late\nA\n x [{voters}]", 1)
+    == "Late\n\nFix first\n1. #1 x [1000 backers; drives A]\n\nBest supported\n#1 x [1000 votes; a root]\n"
+}
+
 fn modeled_report(mentions: [Mention], top: Int) -> List<Text> {
   (modeled, roots) = (model.causes_of(mentions, top), model.roots_of(mentions, top))
   names = modeled.map(cause => "#{cause.number} {model.first_wording(mentions, cause.topic)}")
