@@ -12,11 +12,17 @@ pub fn Chains.new(size: Size, links: [Link]) -> Chains {
 }
 
 // Says, for each cause, whether it's one of `starts` or is driven by one.
-fn Chains.ahead_of(self, starts: [Int]) -> List<Bool> { @forward.reached(starts) }
+fn Chains.ahead_of(self, starts: [Int]) -> List<Bool> {
+  // allow(slow-guard): the search visits each of them anyway.
+  @forward.reached(starts)
+}
 
 // Says, for each cause, whether it's one of `ends` or drives one. A search visits a cause once,
 // however many routes lead to it.
-pub fn Chains.behind(self, ends: [Int]) -> List<Bool> { @backward.reached(ends) }
+pub fn Chains.behind(self, ends: [Int]) -> List<Bool> {
+  // allow(slow-guard): the search visits each of them anyway.
+  @backward.reached(ends)
+}
 
 // Returns the causes of each root in order, and the roots in the order of their first causes.
 pub fn Chains.roots(self) -> List<List<Int>> {

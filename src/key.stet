@@ -3,7 +3,7 @@ import markup
 import ./canvas { Point, ink }
 import ./causes { Cause }
 import ./direction
-import ./lettering { Font }
+import ./lettering { Font, Paragraph }
 import ./marks { Marks }
 import ./outline { Entry }
 import ./tracing { Findings }
@@ -109,16 +109,19 @@ fn Column.draw(self, left: F64) -> (Html, Int) {
   var html = @sample.draw_shape(sample.map(((x, y)) => Point { x: left + x, y })), bottom = 24
   html.add(@sample.draw_star(Point { x: left + 19.0, y: 10.0 }))
   html.add(canvas.text(title_font.line(@title), title_font, Point { x: left + 52.0, y: 10.0 }, ink))
+
+  // Thousands of roots can drive the same long list of headings, so a detail is only wrapped once.
+  var details = Map<Text, Paragraph>()
   for row in @rows {
     top = bottom + 12
     badge_left = left + 20.0 - F64(row.marks.badge_width(row.cause.number)) / 2.0
     html.add(row.marks.draw_badge(row.cause.number, Point { x: badge_left, y: F64(top + 14) }))
     bottom = top
-    for (font, text, color) in [
-      (cause_font, row.cause.text, ink),
-      (detail_font, row.detail, "#4c657c"),
+    detail = details.get_or_insert_by(row.detail, () => detail_font.wrap(row.detail, text_width))
+    for (words, color) in [
+      (cause_font.wrap(row.cause.text, text_width), ink),
+      (detail, "#4c657c"),
     ] {
-      words = font.wrap(text, text_width)
       start = Point { x: left + 52.0, y: F64(bottom) + F64(words.height()) / 2.0 }
       html.add(canvas.paragraph(words, start, 0.0, color))
       bottom += words.height()
