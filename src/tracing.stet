@@ -1,6 +1,6 @@
 // Traces the causes to their roots, and says which roots to fix first.
 import ./causes { Cause }
-import ./chains { Chains, Link }
+import ./chains { Chains, Link, is_in_a_root, leads_to }
 import ./outline { Entry }
 import ./ranking { Top }
 
@@ -19,9 +19,18 @@ pub type Findings {
   positions: Map<Int, Int>,  // By a cause's number, where the root that it's part of is in `roots`.
   links: Chains,
 }
+  claim every number, at in @positions { 0 <= at < @roots.size and @roots[at].numbers.has(number) }
+  claim every root in @roots {
+    every number in root.numbers { @positions.has(number) }
+  }
 
 // Returns the root that the cause is, or is part of.
-pub fn Findings.root_of(self, number: Int) -> read Root? { @roots[try @positions.get(number)] }
+pub fn Findings.root_of(self, number: Int) -> read Root? {
+  claim (result is not none) == any root in @roots { root.numbers.has(number) }
+  claim if result is some(root) { root.numbers.has(number) and @roots.has(root) }
+
+  @roots[try @positions.get(number)]
+}
 
 // Returns the lowest number of each root that has the cause or drives it, in the roots' order.
 pub fn Findings.roots_behind(self, number: Int) -> List<Int> {
@@ -29,11 +38,134 @@ pub fn Findings.roots_behind(self, number: Int) -> List<Int> {
   @roots.map(root => root.numbers[0]).filter(lowest => is_behind[lowest - 1])
 }
 
-// `by_key` has the causes of `entries`. In the chains, a cause is its number less 1.
+// In the chains, a cause is its number less 1.
+spec fn is_written_under(
+  cause: Int,
+  entry: Entry,
+  entries: [Entry],
+  by_key: Map<Text, Cause>,
+) -> Bool {
+  any child in entry.children {
+    entries.get(child) is some(below) and is_place_of(below, cause, by_key)
+  }
+}
+
+spec fn is_place_of(entry: Entry, cause: Int, by_key: Map<Text, Cause>) -> Bool {
+  by_key.get(entry.key) is some(listed) and listed.number == cause + 1
+}
+
+// There's a link for each cause that's directly under another in any place, and no other link.
+spec fn are_links_of(links: [Link], entries: [Entry], by_key: Map<Text, Cause>) -> Bool {
+  every cause: Int {
+    every explained: Int {
+      links.has((cause, explained)) == any entry in entries {
+        entry.depth >= 2
+          and is_place_of(entry, explained, by_key)
+          and is_written_under(cause, entry, entries, by_key)
+      }
+    }
+  }
+}
+
+// The root's first cause drives whatever drives it, and the root has just those.
+spec fn has_its_causes(root: Root, size: Int, links: [Link]) -> Bool {
+  root.numbers.size > 0
+    and (every number in root.numbers { 1 <= number <= size })
+    and is_in_a_root(size, links, root.numbers[0] - 1)
+    and every cause in 0..size {
+      root.numbers.has(cause + 1) == leads_to(links, cause, root.numbers[0] - 1)
+    }
+}
+
+// Each person has one ballot, so each counts once or not at all.
+spec fn backers_of(cause: Int, links: [Link], ballots: [List<Int>]) -> Int {
+  ballots.count(ballot => any voted in ballot { leads_to(links, cause, voted) })
+}
+
+spec fn drives_heading(
+  cause: Int,
+  links: [Link],
+  position: Int,
+  entries: [Entry],
+  by_key: Map<Text, Cause>,
+) -> Bool {
+  0 <= position < entries.size and entries[position].depth == 1 and any other: Int {
+    is_written_under(other, entries[position], entries, by_key) and leads_to(links, cause, other)
+  }
+}
+
+// These are the headings that the cause drives among the first `count` entries, in order.
+spec fn are_headings_of(
+  headings: [Int],
+  cause: Int,
+  links: [Link],
+  count: Int,
+  entries: [Entry],
+  by_key: Map<Text, Cause>,
+) -> Bool {
+  (every at in 1..headings.size { headings[at - 1] < headings[at] })
+    and (every position in headings { 0 <= position < count })
+    and every position in 0..count {
+      headings.has(position) == drives_heading(cause, links, position, entries, by_key)
+    }
+}
+
+spec fn comes_before(a: Root, b: Root) -> Bool {
+  if a.backers != b.backers { return a.backers > b.backers }
+  if a.headings.size != b.headings.size { return a.headings.size > b.headings.size }
+  a.numbers.size > 0 and b.numbers.size > 0 and a.numbers[0] < b.numbers[0]
+}
+
+// `by_key` has the causes of `entries`.
 pub fn find_roots(entries: [Entry], by_key: Map<Text, Cause>, top: Top) -> Findings {
+  claim are_links_of(result.links.links, entries, by_key)
+  claim every root in result.roots { has_its_causes(root, by_key.size, result.links.links) }
+
+  // No cause is lost, and no root comes twice.
+  claim every cause in 0..by_key.size {
+    any root in result.roots { leads_to(result.links.links, root.numbers[0] - 1, cause) }
+  }
+
+  claim every j, later in result.roots {
+    every earlier in result.roots[..j] { earlier.numbers[0] != later.numbers[0] }
+  }
+
+  claim every root in result.roots {
+    root.backers
+      == backers_of(root.numbers[0] - 1, result.links.links, ballots_in(by_key.values()).values())
+  }
+
+  claim every root in result.roots {
+    are_headings_of(
+      root.headings,
+      root.numbers[0] - 1,
+      result.links.links,
+      entries.size,
+      entries,
+      by_key,
+    )
+  }
+
+  claim every root in result.roots {
+    root.rank == 1 + result.roots.count(other => other.backers > root.backers)
+      and root.is_first == (root.backers > 0 and root.rank <= top)
+  }
+
+  claim every j, later in result.roots {
+    every earlier in result.roots[..j] { comes_before(earlier, later) }
+  }
+
+  // No root is passed over for one with the same backers or fewer.
+  claim every root in result.roots {
+    every other in result.roots {
+      if other.is_first and root.backers >= other.backers { root.is_first }
+    }
+  }
+
   all = by_key.values()
   links = Chains(all.size, links_in(entries, by_key))
-  (backers, headings) = (count_backers(links, all), driven_headings(links, entries, by_key))
+  (backers, headings) =
+    (count_backers(links, ballots_in(all).values()), driven_headings(links, entries, by_key))
 
   // The causes of a circle all drive the same things, so the first can stand for the rest.
   groups = links.roots()
@@ -48,42 +180,129 @@ pub fn find_roots(entries: [Entry], by_key: Map<Text, Cause>, top: Top) -> Findi
     is_first: is_first[at],
   })
 
+  spec unsorted = roots
+  prove unsorted.map(root => root.backers) == support
+  prove every root in unsorted {
+    root.rank == 1 + unsorted.count(other => other.backers > root.backers)
+  } by {
+    counts_by_backers(unsorted, support, root.backers)
+  }
+
   roots.sort_by(root => (-root.backers, -root.headings.size, root.numbers[0]))
+  prove every root in roots {
+    roots.count(other => other.backers > root.backers)
+      == unsorted.count(other => other.backers > root.backers)
+  }
+
+  Findings { positions: positions_in(roots), roots, links }
+}
+
+proof fn counts_by_backers(roots: [Root], support: [Int], backers: Int) {
+  require roots.map(root => root.backers) == support
+  claim roots.count(other => other.backers > backers) == support.count(other => other > backers)
+}
+
+fn positions_in(roots: [Root]) -> Map<Int, Int> {
+  claim every number, at in result { 0 <= at < roots.size and roots[at].numbers.has(number) }
+  claim every root in roots {
+    every number in root.numbers { result.has(number) }
+  }
+
   var positions = Map<Int, Int>()
   for position, root in roots {
     for number in root.numbers { positions[number] = position }
   }
 
-  Findings { roots, positions, links }
+  positions
 }
 
 fn causes_under(entry: Entry, entries: [Entry], by_key: Map<Text, Cause>) -> List<Int> {
+  claim every cause: Int {
+    result.has(cause) == is_written_under(cause, entry, entries, by_key)
+  }
+
   entry.children.map(child => by_key[entries[child].key].number - 1)
 }
 
 fn links_in(entries: [Entry], by_key: Map<Text, Cause>) -> List<Link> {
+  claim are_links_of(result, entries, by_key)
+
   var links = List<Link>()
-  for entry in entries {
+  for at, entry in entries {
+    invariant every cause: Int {
+      every explained: Int {
+        links.has((cause, explained)) == any seen in entries[..at] {
+          seen.depth >= 2
+            and is_place_of(seen, explained, by_key)
+            and is_written_under(cause, seen, entries, by_key)
+        }
+      }
+    }
+
     if entry.depth < 2 { continue }
 
     explained = by_key[entry.key].number - 1
-    for cause in causes_under(entry, entries, by_key) { links.push((cause, explained)) }
+    links.append(causes_under(entry, entries, by_key).map(cause => (cause, explained)))
   }
 
   links
 }
 
-// Returns, for each cause, how many people voted for it or for one that it drives. It follows all
-// of a person's votes back at once, so they can't be counted twice.
-fn count_backers(links: Chains, all: [Cause]) -> List<Int> {
-  var ballots = Map<Text, List<Int>>()
-  for index, cause in all {
-    for voter in cause.voters { ballots.get_or_insert(voter, []).push(index) }
+// Returns the causes that each person voted for.
+fn ballots_in(all: [Cause]) -> Map<Text, List<Int>> {
+  claim every voter: Text {
+    every index: Int {
+      (result.get(voter) is some(ballot) and ballot.has(index))
+        == (0 <= index < all.size and all[index].voters.has(voter))
+    }
   }
 
-  var counts = List.filled(all.size, 0)
-  for _, ballot in ballots {
-    for cause, is_backed in links.behind(ballot) { counts[cause] += Int(is_backed) }
+  var ballots = Map<Text, List<Int>>()
+  for index, cause in all {
+    invariant every voter: Text {
+      every seen: Int {
+        (ballots.get(voter) is some(ballot) and ballot.has(seen))
+          == (0 <= seen < index and all[seen].voters.has(voter))
+      }
+    }
+
+    for voter in cause.voters {
+      invariant every name: Text {
+        every seen: Int {
+          (ballots.get(name) is some(ballot) and ballot.has(seen))
+            == (0 <= seen <= index
+              and all[seen].voters.has(name)
+              and (seen < index or not _rest.has(name)))
+        }
+      }
+
+      ballots.get_or_insert(voter, []).push(index)
+    }
+  }
+
+  ballots
+}
+
+// Returns, for each cause, how many people voted for it or for one that it drives. It follows all
+// of a person's votes back at once, so they can't be counted twice.
+fn count_backers(links: Chains, ballots: [List<Int>]) -> List<Int> {
+  claim result.size == links.size
+  claim every cause, count in result { count == backers_of(cause, links.links, ballots) }
+
+  var counts = List.filled(links.size, 0)
+  for at, ballot in ballots {
+    invariant counts.size == links.size
+    invariant every cause, count in counts {
+      count == backers_of(cause, links.links, ballots[..at])
+    }
+
+    for cause, is_backed in links.behind(ballot) {
+      invariant every other, count in counts {
+        count == backers_of(other, links.links, ballots[..at + Int(other < cause)])
+      }
+
+      counts[cause] += Int(is_backed)
+    }
   }
 
   counts
@@ -91,11 +310,30 @@ fn count_backers(links: Chains, all: [Cause]) -> List<Int> {
 
 // Returns, for each cause, the positions of the headings that it drives, in order.
 fn driven_headings(links: Chains, entries: [Entry], by_key: Map<Text, Cause>) -> List<List<Int>> {
-  var headings = List.filled(by_key.size, List<Int>())
+  claim result.size == links.size
+  claim every cause, driven in result {
+    are_headings_of(driven, cause, links.links, entries.size, entries, by_key)
+  }
+
+  var headings = List.filled(links.size, List<Int>())
   for position, entry in entries {
+    invariant headings.size == links.size
+    invariant every cause, driven in headings {
+      are_headings_of(driven, cause, links.links, position, entries, by_key)
+    }
+
     if entry.depth != 1 { continue }
 
-    for cause, drives in links.behind(causes_under(entry, entries, by_key)) {
+    is_behind = links.behind(causes_under(entry, entries, by_key))
+    prove every cause, drives in is_behind {
+      drives == drives_heading(cause, links.links, position, entries, by_key)
+    }
+
+    for cause, drives in is_behind {
+      invariant every other, driven in headings {
+        are_headings_of(driven, other, links.links, position + Int(other < cause), entries, by_key)
+      }
+
       if drives { headings[cause].push(position) }
     }
   }
