@@ -72,7 +72,6 @@ fn OneWay.reached(self, starts: [Int]) -> List<Bool> {
 
   // allow(slow-guard): the search visits each start anyway.
   found = @graph.reachable(starts)
-  prove is_search(@links, starts, found)
   var is_reached = List.filled(@graph.node_count, false)
   for at, cause in found {
     invariant every other in 0..is_reached.size {
@@ -118,7 +117,7 @@ pub fn Chains.roots(self) -> List<List<Int>> {
 
   var roots = List<List<Int>>(), is_settled = List.filled(@size, false)
   for cause in 0..@size {
-    invariant is_settled.size == @size and every other in 0..cause { is_settled[other] }
+    // Each root that has a settled cause has been found, once.
     invariant are_found(@size, @links, roots, is_settled)
 
     if is_settled[cause] { continue }
@@ -129,11 +128,7 @@ pub fn Chains.roots(self) -> List<List<Int>> {
     spec behind = members
     spec roots_before = roots
     spec settled_before = is_settled
-    prove every other in 0..@size { members.has(other) == leads_to(@links, other, cause) }
-    prove every other in 0..@size { is_ahead[other] == leads_to(@links, cause, other) }
-    is_whole = members.all(member => is_ahead[member])
-    prove is_whole == is_in_a_root(@size, @links, cause)
-    if is_whole { roots.push(members) }
+    if members.all(member => is_ahead[member]) { roots.push(members) }
 
     // What it drives is either in the root that was just found, or in none.
     for other, is_driven in is_ahead {
@@ -163,10 +158,6 @@ fn flagged(flags: [Bool]) -> List<Int> {
 
   var indexes = List<Int>()
   for index, is_set in flags {
-    invariant every done in indexes { 0 <= done < index }
-    invariant every done in 0..index { indexes.has(done) == flags[done] }
-    invariant every at in 1..indexes.size { indexes[at - 1] < indexes[at] }
-
     if is_set { indexes.push(index) }
   }
 

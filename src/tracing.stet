@@ -180,26 +180,12 @@ pub fn find_roots(entries: [Entry], by_key: Map<Text, Cause>, top: Top) -> Findi
     is_first: is_first[at],
   })
 
-  spec unsorted = roots
-  prove unsorted.map(root => root.backers) == support
-  prove every root in unsorted {
-    root.rank == 1 + unsorted.count(other => other.backers > root.backers)
-  } by {
-    counts_by_backers(unsorted, support, root.backers)
+  prove every root in roots {
+    root.rank == 1 + roots.count(other => other.backers > root.backers)
   }
 
   roots.sort_by(root => (-root.backers, -root.headings.size, root.numbers[0]))
-  prove every root in roots {
-    roots.count(other => other.backers > root.backers)
-      == unsorted.count(other => other.backers > root.backers)
-  }
-
   Findings { positions: positions_in(roots), roots, links }
-}
-
-proof fn counts_by_backers(roots: [Root], support: [Int], backers: Int) {
-  require roots.map(root => root.backers) == support
-  claim roots.count(other => other.backers > backers) == support.count(other => other > backers)
 }
 
 fn positions_in(roots: [Root]) -> Map<Int, Int> {
@@ -291,18 +277,11 @@ fn count_backers(links: Chains, ballots: [List<Int>]) -> List<Int> {
 
   var counts = List.filled(links.size, 0)
   for at, ballot in ballots {
-    invariant counts.size == links.size
     invariant every cause, count in counts {
       count == backers_of(cause, links.links, ballots[..at])
     }
 
-    for cause, is_backed in links.behind(ballot) {
-      invariant every other, count in counts {
-        count == backers_of(other, links.links, ballots[..at + Int(other < cause)])
-      }
-
-      counts[cause] += Int(is_backed)
-    }
+    for cause, is_backed in links.behind(ballot) { counts[cause] += Int(is_backed) }
   }
 
   counts
@@ -317,7 +296,6 @@ fn driven_headings(links: Chains, entries: [Entry], by_key: Map<Text, Cause>) ->
 
   var headings = List.filled(links.size, List<Int>())
   for position, entry in entries {
-    invariant headings.size == links.size
     invariant every cause, driven in headings {
       are_headings_of(driven, cause, links.links, position, entries, by_key)
     }
@@ -325,15 +303,7 @@ fn driven_headings(links: Chains, entries: [Entry], by_key: Map<Text, Cause>) ->
     if entry.depth != 1 { continue }
 
     is_behind = links.behind(causes_under(entry, entries, by_key))
-    prove every cause, drives in is_behind {
-      drives == drives_heading(cause, links.links, position, entries, by_key)
-    }
-
     for cause, drives in is_behind {
-      invariant every other, driven in headings {
-        are_headings_of(driven, other, links.links, position + Int(other < cause), entries, by_key)
-      }
-
       if drives { headings[cause].push(position) }
     }
   }

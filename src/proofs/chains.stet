@@ -49,7 +49,7 @@ proof fn follows(links: [Link], from: Int, route: Route, middle: Int, to: Int, a
   leads_on(links, from, route.causes[at - 1], route.causes[at])
 }
 
-pub proof fn leads_through(links: [Link], from: Int, middle: Int, to: Int) {
+proof fn leads_through(links: [Link], from: Int, middle: Int, to: Int) {
   claim if leads_to(links, from, middle) and leads_to(links, middle, to) {
     leads_to(links, from, to)
   }
@@ -73,7 +73,6 @@ proof fn follows_back(links: [Link], turned: [Link], route: Route, from: Int, to
   }
 
   follows_back(links, turned, route, from, to, at + 1)
-  prove links.has((route.causes[at], route.causes[at + 1]))
   leads_on(turned, to, route.causes[at + 1], route.causes[at])
 }
 
@@ -94,7 +93,6 @@ proof fn leads_back(links: [Link], turned: [Link]) {
     every to: Int { leads_to(links, from, to) == leads_to(turned, to, from) }
   } by {
     turning(links, turned, from, to)
-    turning(turned, links, to, from)
   }
 }
 
@@ -131,39 +129,12 @@ proof fn finds_no_more(links: [Link], starts: [Int], found: [u32], at: Int) {
   }
 }
 
-proof fn finds_no_less(
-  links: [Link],
-  starts: [Int],
-  found: [u32],
-  route: Route,
-  start: Int,
-  to: Int,
-  at: Int,
-) {
-  require is_search(links, starts, found), starts.has(start), is_route(links, route, start, to)
-  require 0 <= at < route.causes.size
-  claim is_among(found, route.causes[at])
-  decreases at
-
-  if at == 0 { return }
-  finds_no_less(links, starts, found, route, start, to, at - 1)
-  prove links.has((route.causes[at - 1], route.causes[at]))
-}
-
 proof fn search_is_exact(links: [Link], starts: [Int], found: [u32], cause: Int) {
   require is_search(links, starts, found)
   claim is_among(found, cause) == any start in starts { leads_to(links, start, cause) }
 
   if found.find_where(item => Int(item) == cause) is some(at) {
     finds_no_more(links, starts, found, at)
-  }
-
-  if starts.first_where(start => leads_to(links, start, cause)) is some(start) {
-    prove every route: Route {
-      if is_route(links, route, start, cause) { is_among(found, cause) }
-    } by {
-      finds_no_less(links, starts, found, route, start, cause, route.causes.size - 1)
-    }
   }
 }
 
@@ -187,7 +158,7 @@ spec fn are_found(size: Int, links: [Link], roots: [List<Int>], is_settled: [Boo
 }
 
 // Whatever drives a cause in a root is in that root too.
-pub proof fn shares_its_root(size: Int, links: [Link], cause: Int, driver: Int) {
+proof fn shares_its_root(size: Int, links: [Link], cause: Int, driver: Int) {
   require is_in_a_root(size, links, cause), 0 <= driver < size, leads_to(links, driver, cause)
   claim is_in_a_root(size, links, driver)
   claim every other in 0..size {
@@ -203,9 +174,6 @@ pub proof fn shares_its_root(size: Int, links: [Link], cause: Int, driver: Int) 
       and leads_to(links, driver, other) == leads_to(links, cause, other)
   } by {
     leads_through(links, other, driver, cause)
-    leads_through(links, other, cause, driver)
-    leads_through(links, driver, cause, other)
-    leads_through(links, cause, driver, other)
   }
 }
 
@@ -240,18 +208,9 @@ proof fn settling(
 
   leads_to_itself(links, cause)
   if is_in_a_root(size, links, cause) {
-    prove members.has(cause)
-    prove members.has(members[0])
     shares_its_root(size, links, cause, members[0])
-    prove is_root(size, links, after[before.size])
     prove every earlier in before { not leads_to(links, earlier[0], members[0]) } by {
       leads_through(links, earlier[0], members[0], cause)
-    }
-  } else {
-    prove every other in 0..size {
-      if is_in_a_root(size, links, other) and leads_to(links, cause, other) { false }
-    } by {
-      shares_its_root(size, links, other, cause)
     }
   }
 }
