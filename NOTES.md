@@ -51,6 +51,8 @@ None.
   written, with no marks added for their direction. Headings are in the order first written, a
   circle's causes in order of number, and "Best supported" in the key's order.
 - The report's counts are plain digits, as in `1200 backers`, while the key's have commas.
+- In the key's "Fix first" column, each cause of a circle has a row, and the last has the rank and
+  the backers.
 - With `--trace`, a card grows to hold its star or its diamond, so bones may move, and a rib may
   change sides.
 - With `--trace`, the key's "Fix first" column is left out if there's no such root. The other columns

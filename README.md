@@ -7,6 +7,8 @@ spine, whichever packs them shorter, and their slanted outlines slide together.
     stet build
     tmp/main examples/visas.txt --out tmp/visas.svg
     tmp/main --top 5 < examples/visas.txt > tmp/visas.svg
+    tmp/main examples/visas.txt --report
+    tmp/main examples/visas.txt --trace --out tmp/traced.svg
 
 ## Writing the notes
 
@@ -58,7 +60,61 @@ below the fish lists the highlighted causes.
 | a dashed border | any other cause that's listed more than once |
 
 The exit code is 1 for a mistake in the notes, which is reported with its line, 2 for a wrong option
-or a file that can't be read, and 3 if the picture can't be written.
+or a file that can't be read, and 3 if the picture or the report can't be written.
+
+## Tracing causes to their roots
+
+People vote mostly for symptoms, and a recurring cause has its own causes written out only once.
+`--report` and `--trace` follow the chains for you.
+
+- A cause **drives** each cause or heading that it's written directly under, in any place, and all
+  that those drive in turn. A heading is never a cause, even with the same words.
+- A **root** is a cause that nothing drives. A vicious circle is one root too, if no other cause
+  drives it.
+- A root's **backers** are the people who voted for it or for any cause that it drives, once each.
+  Its rank is 1 plus the number of roots with more backers. Roots go in order of most backers, then
+  most headings driven, then lowest number.
+- A root is **to fix first** if it has a backer and its rank is within 3 (or `--top N`).
+
+**Backers measure how much of the room's concern a root lies behind. They don't mean that fixing it
+alone is enough,** since what it drives may have other roots too.
+
+`--report` gives plain text in place of the picture, even with `--trace`. For these notes:
+
+    Late
+    Staff
+      Too few officers [Ana, Bo]
+        Hiring freeze [Cy]
+    Systems
+      Too few officers [Ana]
+      Rework [Di]
+        Haste
+          Rework
+
+`--report --top 1` prints:
+
+    Late
+
+    Fix first
+    1. #2 Hiring freeze [3 backers; drives Staff · Systems]
+
+    Other roots
+    2. #3 Rework + #4 Haste [circle; 1 backer; drives Systems]
+
+    Best supported
+    #1 Too few officers [2 votes; from #2]
+
+The numbers are the picture's. "Best supported" has the gold causes, and "from" lists the roots that
+drive each, with a circle by its lowest number. One that's a root, or part of one, says "a root".
+
+`--trace` puts the findings in the picture. The key starts with a "Fix first" column, which has each
+such root's numbers, words, rank and backers. Numbers, votes and gold stay as they are.
+
+| With `--trace`, a card with | Is |
+|-|-|
+| a star | a root to fix first, or part of a circle that is one |
+| a diamond and a colored border | a cause that nothing drives and that drives several headings, even if it's written once. The key lists them |
+| a dashed border | any other cause that's listed more than once, in a circle or not |
 
 ## What's proved
 
@@ -85,12 +141,21 @@ is handed over to be written as SVG.
   have more. None is passed over for one with the same votes or fewer, and fewer than N are picked
   only if no other cause has a vote.
 - **Recurring causes.** A cause counts as recurring exactly when it's in two or more places, and as a
-  shared root exactly when it's under two or more headings and has no deeper cause anywhere. Up to
-  six shared roots are all assigned different colors.
+  shared root, without `--trace`, exactly when it's under two or more headings and has no deeper
+  cause anywhere. Up to six shared roots are all assigned different colors.
+- **No cause is lost in tracing.** Each is a root, is part of one, or is driven by one. A root's
+  causes all drive each other, no other cause drives them, and no root is found twice.
+- **Backers count once.** A root's backers are the people who voted for one of its causes or for one
+  that it drives, once each, and its headings are just those that it drives. Ranks, the roots' order
+  and which are to fix first are as given above. No root is passed over for one with the same backers
+  or fewer.
+- **Stars and diamonds follow the findings** that the picture is given. A cause has a star exactly
+  when its root is to fix first, and a diamond exactly when it's a root that isn't flagged as a
+  circle and drives two or more headings. That flag is only tested.
 - **Each card is its own.** The card that's drawn for a bone has the number, the votes and the kinds
   of highlight of the cause that its entry lists, and was given that entry's words to wrap. The key
   is given every cause, with the kinds of highlight that it has earned.
-- **Checks come first.** The picture is saved or printed only after the notes have been accepted, and
+- **Checks come first.** The picture or the report is saved or printed only after the notes have been accepted, and
   `--out` has been checked against them. That check itself is only tested.
 
 ## What's only tested
@@ -108,11 +173,20 @@ is handed over to be written as SVG.
   - Each card's words, number, votes and highlights match a plain model, and so do the key's words.
     That includes numbering the causes in the order that they're first written.
   - A shared root has the same color on each of its cards and in the key.
+- Tracing, against a plain model on generated meetings:
+  - Which roots are circles, all of the report's words, including its "from" lists, and that
+    `--trace` draws the findings for the same notes and the same `--top`.
+  - Traced pictures get the checks above on touching, on words and on the key. A star is inside its
+    card, and clear of its words, number and votes.
+  - Writing a cause's own causes out again changes no root's backers, headings or rank.
 - That with up to ten ribs, no other choice of sides packs them shorter, measured before they're
   slanted and without the tail. With more, it's a good choice but may not be the best.
 - The options, the exit codes, and that a mistake costs neither the notes nor an earlier picture.
 - Size. Time grows with the square of the number of causes: 10,000 take about a second, and 50,000
-  about 16. Headings cost more: 500 take under a second, and 4,000 nearly a minute.
+  about 16. Headings cost more: 500 take under a second, and 4,000 nearly a minute. With 10,000
+  causes in long chains, circles and layers, `--report` took about 2 seconds at most, and `--trace`
+  added about as much to the picture. It can add more if thousands of roots each drive their own list
+  of hundreds of headings, which the key has to spell out.
 
 The tests take each line of text to be as wide as the SVG says. That a viewer draws it so and in
 the marked direction, and that the whole looks like a fish, were checked by eye in Chromium.
