@@ -1,7 +1,11 @@
 # Notes
 
 ## Open questions
-None.
+- The ticket on written numbers has the other causes "numbered among themselves from 1". Beside a
+  written `#2`, that would give two causes the number 2, against rule 3. So they skip the numbers
+  that are written, and run 1, 3, 4. Is that what's wanted, or should such notes be refused?
+- It doesn't say what happens if one number is written on two causes, or two numbers on one. Rules 3
+  and 11 can't both hold then, so the notes are refused, at the first line that disagrees.
 
 ## Rules that must always hold
 1. A cause touches only the bone it explains and its own smaller bones. Nothing else crosses or
@@ -20,6 +24,9 @@ None.
 9. A person counts once among a root's backers, however many routes lead to their votes.
 10. Writing a recurring cause's own causes out again in its other places changes no root's backers,
     headings or rank.
+11. A written number stays with its cause, however other lines are added, removed or moved.
+12. Writing a number changes no cause's votes or gold, and no root's backers, headings or rank.
+13. Notes with no written number give the same bytes as they did before numbers could be written.
 
 ## Other rules
 - Two causes, headings or voters are the same if they differ only in case, spacing, invisible
@@ -27,15 +34,20 @@ None.
   lists. Each card keeps its own spelling, and the key uses the first.
 - Turkish capitals get no special matching, so `IŞIK` and `Işık` are two causes, or two voters.
 - Full stops alone are refused, as a line with no words or as a missing name.
-- Invisible characters never change what a line means, even in its indentation or beside its mark.
+- Invisible characters never change what a line means, even in its indentation, beside its mark,
+  or inside its number.
 - A line that's repeated under the same parent adds to the same bone, and isn't a second place.
 - A root cause has no deeper cause in any place where it's listed. Without `--trace`, it turns up
   under a heading only if it's written there, and not just because a cause that it explains elsewhere
   is.
-- Shared roots take six colors in turn, so a seventh repeats the first.
+- Shared roots take six colors in turn, in order of number, so a seventh repeats the first.
 - A cause may be listed under itself, as in a vicious circle. It then recurs, and never gets a
   diamond. In tracing it's a circle, which is a root if no other cause drives it.
-- Causes are numbered from 1 in the order that they're first written. Headings have no numbers.
+- A number that's written on any line of a cause is its number in every place. The other causes take
+  the lowest numbers that are left, in the order that they're first written. Headings have no numbers.
+- A bracket isn't white space, so `#5[Ana]` is a cause with the words "#5", while `#5 [Ana]` is
+  refused. A list mark after a written number stays in the words.
+- Causes with the same votes are in order of number, in the key and in the report.
 - Ribs keep their order, starting at the head, and the first is above the spine. On any bone, the
   first cause is nearest its base.
 - A deeper bone is smaller in its thickness. Its length is whatever its own causes need.
