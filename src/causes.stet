@@ -2,6 +2,7 @@
 import ./outline { Entry }
 
 pub data Cause {
+  index: Int,  // Its position among all the causes, which are in order of number.
   number: Int,
   text: Text,  // As it was first written.
   voters: Set<Text> = Set(),
@@ -65,8 +66,8 @@ pub fn gather(entries: [Entry]) -> Map<Text, Cause> {
     every other_key, other in result { (cause.number == other.number) == (key == other_key) }
   }
 
-  // Lists that follow the order of the map can be indexed by a cause's number.
-  claim every index, cause in result.values() { cause.number == index + 1 }
+  // A cause's index finds it in any list that follows the order of the map.
+  claim every index, cause in result.values() { cause.index == index and cause.number == index + 1 }
 
   // Its votes are the size of this set, so nobody is missed and nobody is counted twice.
   claim every key, cause in result {
@@ -96,13 +97,17 @@ pub fn gather(entries: [Entry]) -> Map<Text, Cause> {
         and every other_key, other in causes { key == other_key or cause.number != other.number }
     }
 
-    invariant every index, cause in causes.values() { cause.number == index + 1 }
+    invariant every index, cause in causes.values() {
+      cause.index == index and cause.number == index + 1
+    }
+
     invariant every key, cause in causes { sums_up(cause, key, entries[..at]) }
 
     if entry.depth < 2 { continue }
 
-    number = causes.size + 1
-    edit cause = causes.get_or_insert(entry.key, Cause { number, text: entry.text })
+    index = causes.size
+    edit cause =
+      causes.get_or_insert(entry.key, Cause { index, number: index + 1, text: entry.text })
     cause.voters.extend(entry.voters)
     cause.headings.add(entry.heading)
     cause.places += 1

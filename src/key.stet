@@ -44,7 +44,7 @@ fn columns(
 ) -> List<Column> {
   var best = List<Row>(), roots = List<Row>(), repeats = List<Row>()
   for cause in causes.by_support(all) {
-    row = Row { cause, marks: all_marks[cause.number - 1], detail: "" }
+    row = Row { cause, marks: all_marks[cause.index], detail: "" }
     headings = listed(cause.headings.keys().sorted(), entries)
     if row.marks.is_best {
       best.push(Row { ..row, detail: cause.votes().with_noun("vote", "votes") })
@@ -54,7 +54,7 @@ fn columns(
       :once => {}
       :repeated => repeats.push(Row { ..row, detail: "{cause.places} places, under {headings}" })
       :shared_root(_) => {
-        detail = if findings is some(traced) and traced.root_of(cause.number) is some(root) {
+        detail = if findings is some(traced) and traced.root_of(cause.index) is some(root) {
           "Drives {listed(root.headings, entries)}"
         } else {
           "Under {headings}"
@@ -90,9 +90,9 @@ fn rows_to_fix(findings: Findings, all: [Cause], all_marks: [Marks]) -> List<Row
 
     kind = if root.is_circle { "circle · " } else { "" }
     summary = "Rank {root.rank} · {kind}{root.backers.with_noun("backer", "backers")}"
-    for at, number in root.numbers {
-      detail = if at + 1 < root.numbers.size { "in a circle with" } else { summary }
-      rows.push(Row { cause: all[number - 1], marks: all_marks[number - 1], detail })
+    for at, member in root.members {
+      detail = if at + 1 < root.members.size { "in a circle with" } else { summary }
+      rows.push(Row { cause: all[member], marks: all_marks[member], detail })
     }
   }
 

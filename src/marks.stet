@@ -24,14 +24,14 @@ pub data Marks { is_best: Bool = false, recurrence: Recurrence = :once, has_star
 // Tracing goes by the headings that a root drives, and not by those that it's written under.
 spec fn earns_diamond(cause: Cause, findings: Findings?) -> Bool {
   if findings is some(traced) {
-    traced.root_of(cause.number) is some(root) and not root.is_circle and root.headings.size >= 2
+    traced.root_of(cause.index) is some(root) and not root.is_circle and root.headings.size >= 2
   } else {
     cause.is_shared_root()
   }
 }
 
 spec fn earns_star(cause: Cause, findings: Findings?) -> Bool {
-  findings is some(traced) and traced.root_of(cause.number) is some(root) and root.is_first
+  findings is some(traced) and traced.root_of(cause.index) is some(root) and root.is_first
 }
 
 // These are the marks that `cause` has earned, among `all`.
@@ -54,7 +54,7 @@ spec fn shared_roots_in(all: [Cause], findings: Findings?) -> Int {
 
 fn is_shared_root(cause: Cause, findings: Findings?) -> Bool {
   traced = findings else return cause.is_shared_root()
-  root = traced.root_of(cause.number) else return false
+  root = traced.root_of(cause.index) else return false
   not root.is_circle and root.headings.size > 1
 }
 
@@ -90,7 +90,7 @@ pub fn assign(all: [Cause], top: Top, findings: Findings?) -> List<Marks> {
     }
 
     has_star =
-      findings is some(traced) and traced.root_of(cause.number) is some(root) and root.is_first
+      findings is some(traced) and traced.root_of(cause.index) is some(root) and root.is_first
     marks.push(Marks { is_best: best[index], recurrence, has_star })
   }
 

@@ -54,7 +54,7 @@ pub fn draw(entries: [Entry], top: Top, findings: Findings? = none) -> Text {
   claim key.draw called
   claim before key.draw(_, listed, listed_marks, _) {
     identical(listed, causes.gather(entries).values()) and every cause in listed {
-      marks.are_earned(listed_marks[cause.number - 1], cause, listed, top, findings)
+      marks.are_earned(listed_marks[cause.index], cause, listed, top, findings)
     }
   }
 
@@ -66,7 +66,7 @@ pub fn draw(entries: [Entry], top: Top, findings: Findings? = none) -> Text {
     1 => cards.for_heading(entry.text)
     else => {
       cause = by_key[entry.key]
-      cards.for_cause(entry.text, entry.depth, cause, all_marks[cause.number - 1])
+      cards.for_cause(entry.text, entry.depth, cause, all_marks[cause.index])
     }
   })
 

@@ -16,7 +16,7 @@ pub fn write(entries: [Entry], top: Top) -> Text {
 
   is_best = ranking.highlights(all.map(cause => cause.votes()), top)
   for cause in causes.by_support(all) {
-    if is_best[cause.number - 1] { best.add(cause_line(cause, findings)) }
+    if is_best[cause.index] { best.add(cause_line(cause, findings, all)) }
   }
 
   "{entries[0].text}\n"
@@ -33,16 +33,16 @@ fn titled(title: Str, lines: Str) -> Text {
 fn counted(count: Int, noun: Str) -> Text { "{count} {noun}{if count == 1 { "" } else { "s" }}" }
 
 fn root_line(root: Root, entries: [Entry], all: [Cause]) -> Text {
-  names = root.numbers.map(number => "#{number} {all[number - 1].text}").join(" + ")
+  names = root.members.map(member => "#{all[member].number} {all[member].text}").join(" + ")
   kind = if root.is_circle { "circle; " } else { "" }
   backers = counted(root.backers, "backer")
   headings = root.headings.map(heading => entries[heading].text).join(" · ")
   "{root.rank}. {names} [{kind}{backers}; drives {headings}]\n"
 }
 
-fn cause_line(cause: Cause, findings: Findings) -> Text {
-  origin = if findings.root_of(cause.number) is none {
-    "from {findings.roots_behind(cause.number).map(number => "#{number}").join(", ")}"
+fn cause_line(cause: Cause, findings: Findings, all: [Cause]) -> Text {
+  origin = if findings.root_of(cause.index) is none {
+    "from {findings.roots_behind(cause.index).map(first => "#{all[first].number}").join(", ")}"
   } else {
     "a root"
   }

@@ -1,4 +1,5 @@
-// Traces the causes to their roots, and says which roots to fix first.
+// Traces the causes to their roots, and says which roots to fix first. A cause is its index here,
+// so the lower of two is the one with the lower number.
 import ./causes { Cause }
 import ./chains { Chains, Link, is_in_a_root, leads_to }
 import ./outline { Entry }
@@ -6,7 +7,7 @@ import ./ranking { Top }
 
 // A cause that nothing drives, or a vicious circle that no other cause drives.
 pub data Root {
-  numbers: List<Int>,  // Those of its causes, in order.
+  members: List<Int>,  // Its causes, in order.
   is_circle: Bool,
   backers: Int,
   headings: List<Int>,  // The positions of those that it drives, in order.
@@ -16,29 +17,28 @@ pub data Root {
 
 pub type Findings {
   pub readonly roots: List<Root>,  // With the best backed first.
-  positions: Map<Int, Int>,  // By a cause's number, where the root that it's part of is in `roots`.
+  positions: Map<Int, Int>,  // For each cause, where the root that it's part of is in `roots`.
   links: Chains,
 }
-  claim every number, at in @positions { 0 <= at < @roots.size and @roots[at].numbers.has(number) }
+  claim every cause, at in @positions { 0 <= at < @roots.size and @roots[at].members.has(cause) }
   claim every root in @roots {
-    every number in root.numbers { @positions.has(number) }
+    every cause in root.members { @positions.has(cause) }
   }
 
 // Returns the root that the cause is, or is part of.
-pub fn Findings.root_of(self, number: Int) -> read Root? {
-  claim (result is not none) == any root in @roots { root.numbers.has(number) }
-  claim if result is some(root) { root.numbers.has(number) and @roots.has(root) }
+pub fn Findings.root_of(self, cause: Int) -> read Root? {
+  claim (result is not none) == any root in @roots { root.members.has(cause) }
+  claim if result is some(root) { root.members.has(cause) and @roots.has(root) }
 
-  @roots[try @positions.get(number)]
+  @roots[try @positions.get(cause)]
 }
 
-// Returns the lowest number of each root that has the cause or drives it, in the roots' order.
-pub fn Findings.roots_behind(self, number: Int) -> List<Int> {
-  is_behind = @links.behind([number - 1])
-  @roots.map(root => root.numbers[0]).filter(lowest => is_behind[lowest - 1])
+// Returns the first cause of each root that has the cause or drives it, in the roots' order.
+pub fn Findings.roots_behind(self, cause: Int) -> List<Int> {
+  is_behind = @links.behind([cause])
+  @roots.map(root => root.members[0]).filter(first => is_behind[first])
 }
 
-// In the chains, a cause is its number less 1.
 spec fn is_written_under(
   cause: Int,
   entry: Entry,
@@ -51,7 +51,7 @@ spec fn is_written_under(
 }
 
 spec fn is_place_of(entry: Entry, cause: Int, by_key: Map<Text, Cause>) -> Bool {
-  by_key.get(entry.key) is some(listed) and listed.number == cause + 1
+  by_key.get(entry.key) is some(listed) and listed.index == cause
 }
 
 // There's a link for each cause that's directly under another in any place, and no other link.
@@ -69,11 +69,11 @@ spec fn are_links_of(links: [Link], entries: [Entry], by_key: Map<Text, Cause>) 
 
 // The root's first cause drives whatever drives it, and the root has just those.
 spec fn has_its_causes(root: Root, size: Int, links: [Link]) -> Bool {
-  root.numbers.size > 0
-    and (every number in root.numbers { 1 <= number <= size })
-    and is_in_a_root(size, links, root.numbers[0] - 1)
+  root.members.size > 0
+    and (every cause in root.members { 0 <= cause < size })
+    and is_in_a_root(size, links, root.members[0])
     and every cause in 0..size {
-      root.numbers.has(cause + 1) == leads_to(links, cause, root.numbers[0] - 1)
+      root.members.has(cause) == leads_to(links, cause, root.members[0])
     }
 }
 
@@ -113,7 +113,7 @@ spec fn are_headings_of(
 spec fn comes_before(a: Root, b: Root) -> Bool {
   if a.backers != b.backers { return a.backers > b.backers }
   if a.headings.size != b.headings.size { return a.headings.size > b.headings.size }
-  a.numbers.size > 0 and b.numbers.size > 0 and a.numbers[0] < b.numbers[0]
+  a.members.size > 0 and b.members.size > 0 and a.members[0] < b.members[0]
 }
 
 // `by_key` has the causes of `entries`.
@@ -123,22 +123,22 @@ pub fn find_roots(entries: [Entry], by_key: Map<Text, Cause>, top: Top) -> Findi
 
   // No cause is lost, and no root comes twice.
   claim every cause in 0..by_key.size {
-    any root in result.roots { leads_to(result.links.links, root.numbers[0] - 1, cause) }
+    any root in result.roots { leads_to(result.links.links, root.members[0], cause) }
   }
 
   claim every j, later in result.roots {
-    every earlier in result.roots[..j] { earlier.numbers[0] != later.numbers[0] }
+    every earlier in result.roots[..j] { earlier.members[0] != later.members[0] }
   }
 
   claim every root in result.roots {
     root.backers
-      == backers_of(root.numbers[0] - 1, result.links.links, ballots_in(by_key.values()).values())
+      == backers_of(root.members[0], result.links.links, ballots_in(by_key.values()).values())
   }
 
   claim every root in result.roots {
     are_headings_of(
       root.headings,
-      root.numbers[0] - 1,
+      root.members[0],
       result.links.links,
       entries.size,
       entries,
@@ -172,7 +172,7 @@ pub fn find_roots(entries: [Entry], by_key: Map<Text, Cause>, top: Top) -> Findi
   support = groups.map(members => backers[members[0]])
   is_first = ranking.highlights(support, top)
   var roots = List.filled_by(groups.size, at => Root {
-    numbers: groups[at].map(member => member + 1),
+    members: groups[at],
     is_circle: not all[groups[at][0]].is_root,
     backers: support[at],
     headings: headings[groups[at][0]],
@@ -184,19 +184,19 @@ pub fn find_roots(entries: [Entry], by_key: Map<Text, Cause>, top: Top) -> Findi
     root.rank == 1 + roots.count(other => other.backers > root.backers)
   }
 
-  roots.sort_by(root => (-root.backers, -root.headings.size, root.numbers[0]))
+  roots.sort_by(root => (-root.backers, -root.headings.size, root.members[0]))
   Findings { positions: positions_in(roots), roots, links }
 }
 
 fn positions_in(roots: [Root]) -> Map<Int, Int> {
-  claim every number, at in result { 0 <= at < roots.size and roots[at].numbers.has(number) }
+  claim every cause, at in result { 0 <= at < roots.size and roots[at].members.has(cause) }
   claim every root in roots {
-    every number in root.numbers { result.has(number) }
+    every cause in root.members { result.has(cause) }
   }
 
   var positions = Map<Int, Int>()
   for position, root in roots {
-    for number in root.numbers { positions[number] = position }
+    for cause in root.members { positions[cause] = position }
   }
 
   positions
@@ -207,7 +207,7 @@ fn causes_under(entry: Entry, entries: [Entry], by_key: Map<Text, Cause>) -> Lis
     result.has(cause) == is_written_under(cause, entry, entries, by_key)
   }
 
-  entry.children.map(child => by_key[entries[child].key].number - 1)
+  entry.children.map(child => by_key[entries[child].key].index)
 }
 
 fn links_in(entries: [Entry], by_key: Map<Text, Cause>) -> List<Link> {
@@ -227,7 +227,7 @@ fn links_in(entries: [Entry], by_key: Map<Text, Cause>) -> List<Link> {
 
     if entry.depth < 2 { continue }
 
-    explained = by_key[entry.key].number - 1
+    explained = by_key[entry.key].index
     links.append(causes_under(entry, entries, by_key).map(cause => (cause, explained)))
   }
 

@@ -7,7 +7,7 @@ fn described(notes: Str, top: Top = 3) -> List<Text> {
   by_key = causes.gather(entries)
   keys = by_key.keys()
   find_roots(entries, by_key, top).roots.map(root => {
-    names = root.numbers.map(number => keys[number - 1]).sorted().join("+")
+    names = root.members.map(member => keys[member]).sorted().join("+")
     headings = root.headings.map(heading => entries[heading].text).join("")
     kind = if root.is_circle { " circle" } else { "" }
     "{root.rank}{if root.is_first { "*" } else { "" }} {names}{kind} {root.backers} {headings}"
@@ -27,12 +27,14 @@ test described {
 
 fn expect_roots_to_match_the_model(mentions: [Mention], top: Top) {
   entries = outline.parse(notes_from(mentions))
-  roots = find_roots(entries, causes.gather(entries), top).roots
+  by_key = causes.gather(entries)
+  roots = find_roots(entries, by_key, top).roots
   modeled = model.roots_of(mentions, top)
   expect roots.size == modeled.size
   for at, root in roots {
     expected = modeled[at]
-    expect root.numbers == expected.numbers and root.is_circle == expected.is_circle
+    expect root.members.map(member => by_key.value_at(member).number) == expected.numbers
+    expect root.is_circle == expected.is_circle
     expect root.backers == expected.backers
     expect root.headings.map(heading => entries[heading].text) == expected.headings
     expect root.rank == expected.rank and root.is_first == expected.is_first
@@ -40,9 +42,9 @@ fn expect_roots_to_match_the_model(mentions: [Mention], top: Top) {
 
   // No cause is lost.
   all = model.causes_of(mentions, 1)
-  driven = roots.flat_map(root => model.driven_by(mentions, all[root.numbers[0] - 1].topic))
-  for cause in all {
-    expect driven.has(cause.topic) or roots.any(root => root.numbers.has(cause.number))
+  driven = roots.flat_map(root => model.driven_by(mentions, all[root.members[0]].topic))
+  for index, cause in all {
+    expect driven.has(cause.topic) or roots.any(root => root.members.has(index))
   }
 }
 
