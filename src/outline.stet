@@ -4,6 +4,8 @@ import unicode
 
 part proofs/outline
 
+pub type Number = Int where 1 <= it <= 999_999
+
 // One bone of the fish: the problem at depth 0, a heading at depth 1, or a cause in one place.
 pub data Entry {
   text: Text,
@@ -11,6 +13,7 @@ pub data Entry {
   depth: Int,
   heading: Int,             // The position of the heading that it's under, or is.
   voters: List<Text> = [],  // The keys of the names beside it, which may repeat.
+  number: Number? = none,   // The one that's written on any of its lines.
   // The positions of the entries that explain it, all later than its own.
   children: List<Int> = [],
 }
@@ -26,11 +29,21 @@ pub table Mistake | advice: Str {
   stray_and       | "a voter's name is missing beside \"and\" or \"&\""
   numeric_voter   | "list the voters by name, as in [Ana, Bo], so that each can be counted once"
   misplaced_votes | "votes go on causes, not on the problem or a heading"
+  bad_number      | "a cause's number has to be from 1 to 999999"
 }
 
 pub data BadLine { number: Int, mistake: Mistake }
 
-data Line { indent: Text, text: Text, key: Text, voters: List<Text> }
+data Line {
+  indent: Text,
+  text: Text,
+  key: Text,
+  voters: List<Text>,
+  starts_like_number: Bool,  // Only a cause has a number, so its words depend on its depth.
+}
+
+// What a line says, once its depth is known.
+data Wording { text: Text, key: Text, number: Number? = none }
 
 // An entry that later lines may still be indented under.
 data OpenEntry { indent: Text, position: Int }
@@ -100,6 +113,26 @@ spec fn line_in(bytes: [u8]) -> Line? {
 
 spec fn rows_of(input: [u8]) -> [[u8]] { (input.strip_prefix("\u{feff}") else input).parts('\n') }
 
+// Returns none for a mistake.
+spec fn wording_in(line: Line, depth: Int) -> Wording? {
+  if line.wording_at(depth) returns wording { wording } else { none }
+}
+
+// The entry names the same thing as the line, and has any number that's written on it.
+spec fn holds(entry: Entry, line: Line) -> Bool {
+  wording_in(line, entry.depth) is some(wording)
+    and entry.key == wording.key
+    and (wording.number is none or entry.number == wording.number)
+}
+
+spec fn has_words_of(entry: Entry, line: Line) -> Bool {
+  wording_in(line, entry.depth) is some(wording) and entry.text == wording.text
+}
+
+spec fn has_number_of(entry: Entry, line: Line) -> Bool {
+  wording_in(line, entry.depth) is some(wording) and entry.number == wording.number
+}
+
 // A line explains the nearest one above it that's indented less, or else the problem.
 spec fn explains(lines: [Line], at: Int, above: Int) -> Bool {
   0 <= above < at < lines.size
@@ -110,13 +143,13 @@ spec fn explains(lines: [Line], at: Int, above: Int) -> Bool {
 // For each line, the position of its entry.
 spec data Placement { positions: List<Int> }
 
-// Each line has an entry that names the same thing, under the entry of the line that it explains.
+// Each line has an entry that holds it, under the entry of the line that it explains.
 spec fn holds_every_line(entries: [Entry], lines: [Line], positions: [Int]) -> Bool {
   positions.size == lines.size
     and (every at, position in positions {
       0 <= position < entries.size
         and (position == 0) == (at == 0)
-        and entries[position].key == lines[at].key
+        and holds(entries[position], lines[at])
     })
     and every at in 1..lines.size {
       every above in 0..at {
@@ -125,13 +158,19 @@ spec fn holds_every_line(entries: [Entry], lines: [Line], positions: [Int]) -> B
     }
 }
 
-// Each entry has the words of its first line, and the voters of all of its lines and no others.
+// Each entry has the words of its first line, no number but one from its lines, and the voters of
+// all of its lines and no others.
 spec fn adds_nothing(entries: [Entry], lines: [Line], positions: [Int]) -> Bool {
   positions.size == lines.size
     and (every position, entry in entries {
       any at, line in lines {
-        positions[at] == position and not positions[..at].has(position) and entry.text == line.text
+        positions[at] == position
+          and not positions[..at].has(position)
+          and has_words_of(entry, line)
       }
+    })
+    and (every position, entry in entries {
+      any at, line in lines { positions[at] == position and has_number_of(entry, line) }
     })
     and every position, entry in entries {
       every voter: Text {
@@ -188,7 +227,9 @@ fn Reader.read(edit self, bytes: [u8]) {
   parent = @parent_at(line.indent)
   if parent == 0 and not line.voters.is_empty() { fail Mistake.misplaced_votes }
 
-  position = @find_or_add(parent, line)
+  wording = line.wording_at(@entries[parent].depth + 1)
+  position = @find_or_add(parent, wording)
+  if wording.number is some(number) { @entries[position].number = number }
   @entries[position].voters.extend(line.voters)
   @open.push(OpenEntry { indent: line.indent, position })
 }
@@ -209,11 +250,11 @@ fn Reader.parent_at(edit self, indent: Str) -> Int {
 }
 
 // A meeting often goes back to an earlier heading or cause, and then adds to the same bone.
-fn Reader.find_or_add(edit self, parent: Int, line: Line) -> Int {
+fn Reader.find_or_add(edit self, parent: Int, wording: Wording) -> Int {
   proved require 0 <= parent < @entries.size
   claim 1 <= result < @entries.size
 
-  Line { text, key, .. } = line
+  Wording { text, key, .. } = wording
   if @positions.get((parent, key)) is some(known) { return known }
 
   position = @entries.size
@@ -243,7 +284,29 @@ fn parse_line(source: Str) -> Line? {
   key = key_of(text)
   if key.is_empty() { fail Mistake.no_text }
 
-  Line { indent, text, key, voters: if bracketed is some(list) { parse_voters(list) } else { [] } }
+  voters = if bracketed is some(list) { parse_voters(list) } else { [] }
+
+  // The brackets are included, since one can't stand in for the white space after a number.
+  starts_like_number = is_like_number(unicode.words(content)[Int(has_mark)])
+  Line { indent, text, key, voters, starts_like_number }
+}
+
+fn is_like_number(word: Str) -> Bool {
+  word.strip_prefix("#") is some(digits) and digits != "" and digits.bytes.all(c => c.is_digit())
+}
+
+// Takes a cause's number off its words. The problem and a heading keep all of theirs.
+fn Line.wording_at(self, depth: Int) -> Wording {
+  if depth < 2 or not @starts_like_number { return Wording { text: @text, key: @key } }
+
+  (first, rest) = @text.cut(' ')
+  written = visible(first)[1..].to_int() else fail Mistake.bad_number
+  number = Number.of(written) else fail Mistake.bad_number
+  text = rest else fail Mistake.no_text
+  key = key_of(text)
+  if key.is_empty() { fail Mistake.no_text }
+
+  Wording { text, key, number }
 }
 
 // A bullet, or a label such as "12)", "2.1.", "a)" or "iv.". A capital is left alone, since it's

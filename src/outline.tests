@@ -305,6 +305,65 @@ fn refusal(notes: [u8]) -> (Int, Mistake)? {
   none
 }
 
+// The number and the words that are read from a cause's line.
+fn read_cause(line: Str) -> (Int?, Text) {
+  entry = parse("Late\nA\n {line}")[2]
+  (if entry.number is some(number) { Int(number) } else { none }, entry.text)
+}
+
+test read_cause {
+  "#12 Hiring freeze [Cy]"  => (12, "Hiring freeze")
+  "#1\u{a0} b"              => (1, "b")
+  "2. #999999\tNo training" => (999999, "No training")
+  "- #007 b"                => (7, "b")
+  "#{"0".repeat(40)}7 b"    => (7, "b")
+  "\u{200e}#1\u{200b}2 b"   => (12, "b")
+  "#50 #3 window"           => (50, "#3 window")
+  "#5 - b"                  => (5, "- b")
+  "#5 // b"                 => (5, "// b")
+  "- - #5 b"                => (none, "- #5 b")
+  "#1st floor"              => (none, "#1st floor")
+  "# 5"                     => (none, "# 5")
+  "Desk #4"                 => (none, "Desk #4")
+  "#5[Ana]"                 => (none, "#5")
+  "#5\u{200b}b"             => (none, "#5\u{200b}b")
+}
+
+test "a short first word is a number exactly when it's # and the digits 0 to 9" {
+  numbers = words_from(["1", "9"], 3).map(digits => "#{digits}")
+  for word in words_from(["#", "＃", "1", "9", "٣", "５", "a", ".", ",", "+", "-", "_"], 4) {
+    (number, words) = read_cause("- {word} b")
+    if numbers.has(word) {
+      expect number == word[1..].to_int() and words == "b"
+    } else {
+      expect number is none and words == "{word} b"
+    }
+  }
+}
+
+test "a number follows any list mark" (mark: ListMark, gap: Indent, number: Number) {
+  expect read_cause("{mark.text()}{gap.text}#{number}{gap.text}b [Ana]") == (number, "b")
+}
+
+test "the problem and a heading keep what would be a cause's number, or a mistake" {
+  line = each("#1", "#0", "#1000000") + each("", " Staff")
+  entries = parse("{line}\n- {line}\nStaff")
+  expect entries.map(entry => entry.text) == [line, line, "Staff"]
+  expect entries.all(entry => entry.number is none)
+}
+
+test "a repeated line adds to the same bone, whichever has the number" {
+  (first, second) = each(("#7 ", ""), ("", "#7 "), ("#7 ", "#07 "))
+  expect parse("Late\nA\n {first}b [Ana]\n {second}B. [Bo]") == parse("Late\nA\n #7 b [Ana, Bo]")
+}
+
+test "a number out of range, or with no words, is refused" {
+  voters = each("", " ", " [Ana]")
+  number = each("0", "000", "1000000", "01000000", "18446744073709551617", "9".repeat(400))
+  expect refusal("Late\nA\n b\n #{number} c{voters}") == (4, :bad_number)
+  expect refusal("Late\nA\n\n b\n  #5{each("", " .", " \u{200b}")}{voters}") == (5, :no_text)
+}
+
 test "a tally is never taken for a voter" {
   count = each("5", "2.5", "1 000", "99999999999999999999", "٥", "５", "⑤")
   tally = each(count, "{count}x", "{count} votes", "{count}票", "|||", "***", "✓✓", "👍👍")

@@ -13,14 +13,18 @@ spec fn opens(before: [OpenEntry], line: Line, after: [OpenEntry]) -> Bool {
 // The line's entry is at `position`, which may be new, and the other entries lose nothing.
 spec fn adds(before: [Entry], line: Line, position: Int, after: [Entry]) -> Bool {
   0 <= position < after.size
-    and after[position].key == line.key
+    and holds(after[position], line)
     and (after.size == before.size
       or (after.size == before.size + 1
         and position == before.size
-        and after[position].text == line.text))
+        and has_words_of(after[position], line)
+        and has_number_of(after[position], line)))
     and (every at, entry in before {
       after[at].key == entry.key
         and after[at].text == entry.text
+        and after[at].depth == entry.depth
+        and (after[at].number == entry.number
+          or (at == position and entry.number is none and has_number_of(after[at], line)))
         and every child in entry.children { after[at].children.has(child) }
     })
     and every at, entry in after {
