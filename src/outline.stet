@@ -30,6 +30,8 @@ pub table Mistake | advice: Str {
   numeric_voter   | "list the voters by name, as in [Ana, Bo], so that each can be counted once"
   misplaced_votes | "votes go on causes, not on the problem or a heading"
   bad_number      | "a cause's number has to be from 1 to 999999"
+  number_taken    | "this number is written on a different cause above"
+  second_number   | "this cause has a different number written on it above"
 }
 
 pub data BadLine { number: Int, mistake: Mistake }
@@ -52,6 +54,8 @@ type Reader {
   entries: List<Entry> = [],
   open: List<OpenEntry> = [],                // From a heading down to the latest line.
   positions: Map<(Int, Text), Int> = Map(),  // By the parent's position and the key.
+  numbers: Map<Text, Number> = Map(),        // Those written so far, by their causes' keys.
+  owners: Map<Number, Text> = Map(),         // The same, the other way around.
 }
   claim @entries.size == 0 or is_tree(@entries)
   claim every entry in @open { 1 <= entry.position < @entries.size }
@@ -65,6 +69,11 @@ type Reader {
   }
   claim every parent, entry in @entries {
     every child in entry.children { @positions.has((parent, @entries[child].key)) }
+  }
+  claim every entry in @entries {
+    if entry.number is some(number) {
+      entry.depth >= 2 and @numbers.get(entry.key) == number and @owners.get(number) == entry.key
+    }
   }
 
 // The entry at `child` comes after its parent, one level deeper, and under the same heading.
@@ -102,6 +111,17 @@ pub spec fn is_tree(entries: [Entry]) -> Bool {
       every child in entry.children { descends(entries, parent, child) }
     })
     and (every entry in entries { are_distinct(entries, entry.children) })
+}
+
+// Numbers are written only on causes, with no two on one cause, and none on two causes.
+pub spec fn numbers_agree(entries: [Entry]) -> Bool {
+  every entry in entries {
+    if entry.number is not none {
+      entry.depth >= 2 and every other in entries {
+        other.number is none or (other.number == entry.number) == (other.key == entry.key)
+      }
+    }
+  }
 }
 
 // Returns none for a blank line, a comment or a mistake.
@@ -183,6 +203,7 @@ spec fn adds_nothing(entries: [Entry], lines: [Line], positions: [Int]) -> Bool 
 // Returns the entries in the order that they're first written, so the problem is at position 0.
 pub fn parse(input: [u8]) -> List<Entry> {
   claim if succeeds { is_tree(result) }
+  claim if succeeds { numbers_agree(result) }
   claim if succeeds {
     lines = rows_of(input).filter_map(line_in)
     any placed: Placement {
@@ -229,7 +250,7 @@ fn Reader.read(edit self, bytes: [u8]) {
 
   wording = line.wording_at(@entries[parent].depth + 1)
   position = @find_or_add(parent, wording)
-  if wording.number is some(number) { @entries[position].number = number }
+  if wording.number is some(number) { @write_number(position, number) }
   @entries[position].voters.extend(line.voters)
   @open.push(OpenEntry { indent: line.indent, position })
 }
@@ -263,6 +284,19 @@ fn Reader.find_or_add(edit self, parent: Int, wording: Wording) -> Int {
   @entries[parent].children.push(position)
   @positions[(parent, key)] = position
   position
+}
+
+// A cause has one number, which no other cause has, so a line can't overrule an earlier one.
+fn Reader.write_number(edit self, position: Int, number: Number) {
+  proved require 0 <= position < @entries.size and @entries[position].depth >= 2
+
+  key = @entries[position].key
+  if @numbers.get(key) is some(known) and known != number { fail Mistake.second_number }
+  if @owners.get(number) is some(owner) and owner != key { fail Mistake.number_taken }
+
+  @numbers[key] = number
+  @owners[number] = key
+  @entries[position].number = number
 }
 
 // Returns none for a blank line or a comment.

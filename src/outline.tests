@@ -364,6 +364,36 @@ test "a number out of range, or with no words, is refused" {
   expect refusal("Late\nA\n\n b\n  #5{each("", " .", " \u{200b}")}{voters}") == (5, :no_text)
 }
 
+test "one number can't be on two causes, nor two numbers on one" {
+  expect refusal("Late\nA\n #5 b\n #5 c") == (4, :number_taken)
+  expect refusal("Late\nA\n #5 b\n  #05 c") == (4, :number_taken)
+  expect refusal("Late\nA\n #5 b\n #6 b") == (4, :second_number)
+  expect refusal("Late\nA\n #5 b\n b\nC\n #6 B.") == (6, :second_number)
+}
+
+data NumberedLine { move: samples.Move, phrase: samples.Phrase, number: FewNumbers? }
+
+type FewNumbers = Int where 1 <= it <= 4
+
+test "notes are refused at the first line whose number disagrees with an earlier one" (
+  lines: List<NumberedLine>,
+) {
+  remarks = lines.map(line => samples.Remark { move: line.move, phrase: line.phrase, voters: [] })
+  var mentions = short_meeting(remarks), written = List<(Text, Int)>(), first_clash: Int? = none
+  for at, edit mention in mentions {
+    number = lines[at].number else continue
+    mention.text = "#{number} {mention.text}"
+    if mention.path.size < 2 { continue }
+
+    topic = mention.path[mention.path.size - 1]
+    clashes = written.any(earlier => (earlier.0 == topic) != (earlier.1 == number))
+    if clashes and first_clash is none { first_clash = at + 2 }
+    written.push((topic, number))
+  }
+
+  expect refusal(notes_from(mentions)).map(refused => refused.0) == first_clash
+}
+
 test "a tally is never taken for a voter" {
   count = each("5", "2.5", "1 000", "99999999999999999999", "٥", "５", "⑤")
   tally = each(count, "{count}x", "{count} votes", "{count}票", "|||", "***", "✓✓", "👍👍")
