@@ -1,10 +1,11 @@
 // Gathers the places where a cause is listed into one record, with one number and one set of votes.
+import ./numbering { lists }
 import ./outline { Entry }
 
 pub data Cause {
   index: Int,  // Its position among all the causes, which are in order of number.
   number: Int,
-  text: Text,  // As it was first written.
+  text: Text = "",  // As it was first written.
   voters: Set<Text> = Set(),
   headings: Set<Int> = Set(),  // Their positions in the outline.
   places: Int = 0,
@@ -19,8 +20,6 @@ pub fn Cause.is_shared_root(self) -> Bool { @is_root and @headings.size > 1 }
 
 // The most votes come first, and ties keep their order.
 pub fn by_support(all: [Cause]) -> List<Cause> { all.sorted_by(cause => -cause.votes()) }
-
-spec fn lists(entry: Entry, key: Text) -> Bool { entry.depth >= 2 and entry.key == key }
 
 spec fn is_never_explained(entries: [Entry], key: Text) -> Bool {
   every entry in entries {
@@ -56,8 +55,9 @@ proof fn several_headings(cause: Cause, key: Text, entries: [Entry]) {
   }
 }
 
-// Returns the causes by their keys, numbered from 1 in the order that they're first listed.
+// Returns the causes by their keys, in order of number.
 pub fn gather(entries: [Entry]) -> Map<Text, Cause> {
+  proved require outline.numbers_agree(entries)
   claim every key: Text {
     result.has(key) == any entry in entries { lists(entry, key) }
   }
@@ -66,8 +66,14 @@ pub fn gather(entries: [Entry]) -> Map<Text, Cause> {
     every other_key, other in result { (cause.number == other.number) == (key == other_key) }
   }
 
-  // A cause's index finds it in any list that follows the order of the map.
-  claim every index, cause in result.values() { cause.index == index and cause.number == index + 1 }
+  claim every key, cause in result { numbering.assign(entries).get(key) == cause.number }
+
+  // A cause's index finds it in any list that follows the order of the map, and whatever goes by
+  // index goes by number.
+  claim every index, cause in result.values() { cause.index == index }
+  claim every _, a in result {
+    every _, b in result { (a.index < b.index) == (a.number < b.number) }
+  }
 
   // Its votes are the size of this set, so nobody is missed and nobody is counted twice.
   claim every key, cause in result {
@@ -86,28 +92,14 @@ pub fn gather(entries: [Entry]) -> Map<Text, Cause> {
       == (is_never_explained(entries, key) and is_under_several_headings(entries, key))
   }
 
-  var causes = Map<Text, Cause>()
+  var causes = in_order(numbering.assign(entries))
   for at, entry in entries {
-    invariant every key: Text {
-      causes.has(key) == any seen in entries[..at] { lists(seen, key) }
-    }
-
-    invariant every key, cause in causes {
-      1 <= cause.number <= causes.size
-        and every other_key, other in causes { key == other_key or cause.number != other.number }
-    }
-
-    invariant every index, cause in causes.values() {
-      cause.index == index and cause.number == index + 1
-    }
-
     invariant every key, cause in causes { sums_up(cause, key, entries[..at]) }
 
     if entry.depth < 2 { continue }
 
-    index = causes.size
-    edit cause =
-      causes.get_or_insert(entry.key, Cause { index, number: index + 1, text: entry.text })
+    edit cause = causes[entry.key]
+    if cause.places == 0 { cause.text = entry.text }
     cause.voters.extend(entry.voters)
     cause.headings.add(entry.heading)
     cause.places += 1
@@ -118,6 +110,16 @@ pub fn gather(entries: [Entry]) -> Map<Text, Cause> {
     (cause.headings.size > 1) == is_under_several_headings(entries, key)
   } by {
     several_headings(cause, key, entries)
+  }
+
+  causes
+}
+
+// Returns a cause for each number, from the lowest, with no places yet.
+fn in_order(take numbers: Map<Text, Int>) -> Map<Text, Cause> {
+  var causes = Map<Text, Cause>()
+  for index, (key, number) in numbers.into_list().sorted_by(pair => pair.1) {
+    causes[key] = Cause { index, number }
   }
 
   causes

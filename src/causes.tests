@@ -11,6 +11,18 @@ test "the problem and the headings aren't causes, even if a cause has the same w
   expect causes.values().map(cause => (cause.number, cause.places)) == [(1, 1), (2, 1)]
 }
 
+fn numbered(notes: Str) -> Text {
+  causes_in(notes).values().map(cause => "{cause.number} {cause.text}").join(", ")
+}
+
+test numbered {
+  "Late\nA\n x\n  #12 y\nB\n z"       => "1 x, 2 z, 12 y"
+  "Late\nA\n X\n y\nB\n #7 x"         => "1 y, 7 X"
+  "Late\nA\n x\n #1 y"                => "1 y, 2 x"
+  "Late\nA\n v\n w\n x\n #3 y\n #2 z" => "1 v, 2 z, 3 y, 4 w, 5 x"
+  "Late\n#1 A\n x\n #2 #1 A"          => "1 x, 2 #1 A"
+}
+
 fn votes_for_x(notes: Str) -> Int { causes_in(notes)["x"].votes() }
 
 test votes_for_x {

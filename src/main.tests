@@ -37,6 +37,20 @@ test "an \"and\" with no name after it is a mistake in the notes" with scenarios
   })
 }
 
+test "a mistake in a written number is reported with its line" with scenarios {
+  (lines, message) = each(
+    ("  #0 Hiring freeze", "line 3: a cause's number has to be from 1 to 999999"),
+    ("  Old scanners\n  #1000000 Freeze", "line 4: a cause's number has to be from 1 to 999999"),
+    ("\n  Old scanners\n    #5 [Ana]", "line 5: expected some words"),
+    ("  #5 Leave\n  #5 Freeze", "line 4: this number is written on a different cause above"),
+    ("  #5 Leave\n  #6 Leave", "line 4: this cause has a different number written on it above"),
+  )
+  with_tool(() => {
+    expect run_command("", input: "Late\nStaff\n{lines}\n")
+      == CommandResult { exit_code: 1, stderr: "fishbone: {message}\n" }
+  })
+}
+
 test "--top sets how many causes are highlighted" with scenarios {
   with_tool(() => {
     golds = [0, 1, 2].map(top => {

@@ -37,7 +37,7 @@ spec fn is_card_of(
 
 // With `findings`, the picture also shows what tracing these entries found.
 pub fn draw(entries: [Entry], top: Top, findings: Findings? = none) -> Text {
-  proved require outline.is_tree(entries)
+  proved require outline.is_tree(entries), outline.numbers_agree(entries)
   claim before Card.draw(card, bone, _) {
     is_card_of(card, entries[bone], causes.gather(entries), top, findings)
   }

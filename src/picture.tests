@@ -42,6 +42,15 @@ test "a numbered list loses its labels, and keeps the words that only look like 
   ]
 }
 
+test "a written number is on each of its cause's cards, and in the key" {
+  notes = "Late\nStaff\n  #7 Hiring freeze [Ana]\nSystems\n  Hiring freeze\n"
+  svg = picture_of(notes, 3, is_traced: true)
+  expect cards_in(svg) == ["Staff", "7 Hiring freeze 1", "Systems", "7 Hiring freeze 1"]
+  expect words_in(group(svg, "key"))
+    == "Fix first 7 Hiring freeze Rank 1 · 1 backer Best supported 7 Hiring freeze 1 vote "
+      + "Root causes under several headings 7 Hiring freeze Drives Staff · Systems"
+}
+
 test "a full stop doesn't split a cause" {
   svg = svg_of("Late\nStaff\n  Hiring freeze. [Ana]\nSystems\n  Hiring freeze [Bo]\n")
   expect cards_in(svg) == ["Staff", "1 Hiring freeze. 2", "Systems", "1 Hiring freeze 2"]

@@ -5,6 +5,8 @@ import ./ranking { Top }
 import ./tracing { Findings, Root }
 
 pub fn write(entries: [Entry], top: Top) -> Text {
+  proved require outline.numbers_agree(entries)
+
   by_key = causes.gather(entries)
   all = by_key.values()
   findings = tracing.find_roots(entries, by_key, top)

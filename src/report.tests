@@ -176,6 +176,91 @@ test "a count of a thousand or more has no commas" {
     == "Late\n\nFix first\n1. #1 x [1000 backers; drives A]\n\nBest supported\n#1 x [1000 votes; a root]\n"
 }
 
+test "a cause keeps its written number, and the others are numbered among themselves" {
+  notes = "Late\nStaff\n  Too few officers [Ana, Bo]\n    #12 Hiring freeze [Cy]\n"
+    + "Systems\n  Old scanners [Di]\n"
+  expect report_on(notes, 1) == """
+    Late
+
+    Fix first
+    1. #12 Hiring freeze [3 backers; drives Staff]
+
+    Other roots
+    2. #2 Old scanners [1 backer; drives Systems]
+
+    Best supported
+    #1 Too few officers [2 votes; from #12]
+
+    """
+}
+
+test "tied roots, a circle and tied causes go by written numbers" {
+  notes = """
+    Late
+    Staff
+      #40 Backlog [Ana]
+        #20 Slow vetting
+        #30 Rework [Ana]
+          #9 Haste
+            Rework
+      Old scanners [Cy]
+    """
+  expect report_on(notes, 3) == """
+    Late
+
+    Fix first
+    1. #1 Old scanners [1 backer; drives Staff]
+    1. #9 Haste + #30 Rework [circle; 1 backer; drives Staff]
+    1. #20 Slow vetting [1 backer; drives Staff]
+
+    Best supported
+    #1 Old scanners [1 vote; a root]
+    #30 Rework [1 vote; a root]
+    #40 Backlog [1 vote; from #9, #20]
+
+    """
+}
+
+test "a number comes after a list mark, and loses its leading zeros" {
+  notes = "Late\nStaff\n  - #007 Hiring freeze [Ana]\n  2. #999999\tNo training\n"
+    + "Systems\n  a) #7 hiring freeze. [Ana, Bo]\n  Old scanners\n"
+  expect report_on(notes, 3) == """
+    Late
+
+    Fix first
+    1. #7 Hiring freeze [2 backers; drives Staff · Systems]
+
+    Other roots
+    2. #1 Old scanners [0 backers; drives Systems]
+    2. #999999 No training [0 backers; drives Staff]
+
+    Best supported
+    #7 Hiring freeze [2 votes; a root]
+
+    """
+}
+
+test "any other # stays in the words" {
+  notes = """
+    #1 complaint is delay
+    #2 Staff
+      #1st floor is shut
+      # 5 is shut
+      Desk #4 is shut
+      #50 #3 window is shut
+    """
+  expect report_on(notes, 3) == """
+    #1 complaint is delay
+
+    Other roots
+    1. #1 #1st floor is shut [0 backers; drives #2 Staff]
+    1. #2 # 5 is shut [0 backers; drives #2 Staff]
+    1. #3 Desk #4 is shut [0 backers; drives #2 Staff]
+    1. #50 #3 window is shut [0 backers; drives #2 Staff]
+
+    """
+}
+
 fn modeled_report(mentions: [Mention], top: Int) -> List<Text> {
   (modeled, roots) = (model.causes_of(mentions, top), model.roots_of(mentions, top))
   names = modeled.map(cause => "#{cause.number} {model.first_wording(mentions, cause.topic)}")
