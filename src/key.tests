@@ -2,7 +2,8 @@
 import ./model
 import ./outline
 import ./samples {
-  Meeting, Mention, long_meeting, notes_from, notes_of, picture_of, short_meeting, sparse_meeting,
+  Meeting, Mention, long_meeting, notes_from, notes_of, numbered, picture_of, short_meeting,
+  sparse_meeting,
 }
 import ./viewer {
   badge_figures, card_figure, group, line_figure, page_figure, path_figure, rect_figure,
@@ -50,6 +51,11 @@ test "a traced picture's key is in its place too" (meeting: Meeting) {
 
 test "so is that of a traced meeting with many roots" {
   expect_the_key_in_its_place(notes_from(sparse_meeting(each(0..3))), is_traced: true)
+}
+
+test "numbers of six digits fit in every column of the key" {
+  notes = "Late\nA\n #999999 x [Ana]\n #888888 y\n  #100000 z [Bo]\nB\n x\n y\n #777777 w [Cy]"
+  expect_the_key_in_its_place(notes, is_traced: each(false, true))
 }
 
 test "a traced key starts with the roots to fix first, under the only star in it" {
@@ -101,7 +107,10 @@ fn modeled_key(mentions: [Mention], top: Int, is_traced: Bool) -> Text {
 
   var words = if traced.any(root => root.is_first) { "Fix first " } else { "" }
   for root in traced.filter(root => root.is_first) {
-    names = root.numbers.map(n => "{n} {model.first_wording(mentions, modeled[n - 1].topic)}")
+    names = root.numbers.map(n => {
+      "{n} {model.first_wording(mentions, model.cause_numbered(modeled, n).topic)}"
+    })
+
     words.add("{names.join(" in a circle with ")} Rank {root.rank} · ")
     if root.is_circle { words.add("circle · ") }
     words.add("{root.backers.with_noun("backer", "backers")} ")
@@ -129,4 +138,12 @@ test "the key's words match a plain model" (meeting: Meeting, seed: u16, top: Sm
 test "a traced picture's key matches the model too" (meeting: Meeting, seed: u16, top: SmallTop) {
   expect_the_key_to_match_the_model(short_meeting(meeting), top, is_traced: true)
   expect_the_key_to_match_the_model(sparse_meeting(seed), top, is_traced: true)
+}
+
+test "a key with written numbers matches the model too" (
+  seed: u16,
+  top: SmallTop,
+  is_traced: Bool,
+) {
+  expect_the_key_to_match_the_model(numbered(sparse_meeting(seed), seed), top, is_traced)
 }

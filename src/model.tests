@@ -35,6 +35,14 @@ fn votes_for(mentions: [Mention], topic: Str) -> Int {
   voters.size
 }
 
+pub fn written_number(mentions: [Mention], topic: Str) -> Int? {
+  mentions.filter(line => is_place_of(line.path, topic)).filter_map(line => line.number).first()
+}
+
+pub fn cause_numbered(causes: [ModelCause], number: Int) -> ModelCause {
+  causes.filter(cause => cause.number == number)[0]
+}
+
 // Returns the causes in the order of their numbers. `top` is at least 1.
 pub fn causes_of(mentions: [Mention], top: Int) -> List<ModelCause> {
   bones = bones_of(mentions)
@@ -44,20 +52,27 @@ pub fn causes_of(mentions: [Mention], top: Int) -> List<ModelCause> {
   }
 
   cutoff = topics.map(topic => votes_for(mentions, topic)).sorted().reversed().get(top - 1) else 0
-  List.filled_by(topics.size, index => {
-    topic = topics[index]
+  unwritten = topics.filter(topic => written_number(mentions, topic) is none)
+  free = List.filled_by(topics.size, n => n + 1).filter(n => mentions.all(line => line.number != n))
+  causes = topics.map(topic => {
     votes = votes_for(mentions, topic)
     places = bones.filter(bone => is_place_of(bone.path, topic))
     is_explained = bones.any(bone => is_place_of(bone.path[..bone.path.size - 1], topic))
     ModelCause {
       topic,
-      number: index + 1,
+      number: if unwritten.find(topic) is some(turn) {
+        free[turn]
+      } else {
+        written_number(mentions, topic) else panic("it has one")
+      },
       votes,
       places: places.size,
       is_best: votes > 0 and votes >= cutoff,
       is_shared_root: not is_explained and places.any(place => place.path[0] != places[0].path[0]),
     }
   })
+
+  causes.sorted_by(cause => cause.number)
 }
 
 pub fn ModelCause.look(self) -> Text {
@@ -105,13 +120,13 @@ pub fn driven_by(mentions: [Mention], topic: Str) -> List<Text> {
 // Returns the roots in their order.
 pub fn roots_of(mentions: [Mention], top: Int) -> List<ModelRoot> {
   (bones, causes) = (bones_of(mentions), causes_of(mentions, 1))
-  driven = causes.map(cause => driven_by(mentions, cause.topic))
+  driven = Map.of(causes, cause => (cause.number, driven_by(mentions, cause.topic)))
   var roots = List<ModelRoot>()
-  for index, cause in causes {
-    drivers = causes.filter(other => driven[other.number - 1].has(cause.topic))
-    if drivers.any(driver => not driven[index].has(driver.topic)) { continue }
+  for cause in causes {
+    drivers = causes.filter(other => driven[other.number].has(cause.topic))
+    if drivers.any(driver => not driven[cause.number].has(driver.topic)) { continue }
 
-    reach = driven[index] + [cause.topic]
+    reach = driven[cause.number] + [cause.topic]
     lines = mentions.filter(mention => reach.any(topic => is_place_of(mention.path, topic)))
     ribs = lines.filter(line => line.path.size == 2).map(line => [line.path[0]])
     numbers = if drivers.is_empty() { [cause.number] } else { drivers.map(other => other.number) }
@@ -120,7 +135,7 @@ pub fn roots_of(mentions: [Mention], top: Int) -> List<ModelRoot> {
     roots.push(ModelRoot {
       numbers,
       is_circle: not drivers.is_empty(),
-      driven: driven[index],
+      driven: driven[cause.number],
       backers: Set.of(lines.flat_map(line => line.voters)).size,
       headings: bones.filter(bone => ribs.any(rib => bone.path == rib)).map(wording),
       rank: 0,
@@ -162,4 +177,18 @@ test "long meetings have all that they're meant to" {
   expect mentions.any(mention => mention.path.size >= 5)
   expect causes.count(cause => cause.is_shared_root) > 6
   expect causes.any(cause => cause.number >= 10 and cause.votes >= 10)
+}
+
+test "numbered meetings have all that they're meant to" {
+  mentions = samples.numbered(samples.sparse_meeting(0), 0)
+  causes = causes_of(mentions, 3)
+  unwritten = causes.filter(cause => written_number(mentions, cause.topic) is none)
+  expect unwritten.any(cause => cause.number > unwritten.size)
+  expect causes.any(cause => cause.number > 99_999)
+
+  // A cause's first line needn't be the one with its number.
+  expect causes.any(cause => {
+    lines = mentions.filter(line => is_place_of(line.path, cause.topic))
+    lines[0].number is none and lines.any(line => line.number is not none)
+  })
 }

@@ -1,6 +1,7 @@
 import ./model
 import ./samples {
-  Meeting, Mention, long_meeting, notes_from, notes_of, picture_of, short_meeting, sparse_meeting,
+  Meeting, Mention, long_meeting, notes_from, notes_of, numbered, picture_of, short_meeting,
+  sparse_meeting,
 }
 import ./viewer {
   Figure, all_between, card_figure, group, line_figure, look_of, number_in, numbers_in, overlaps,
@@ -275,6 +276,14 @@ test "a star keeps off words of any length, with or without votes, on both sides
   expect_everything_in_its_place(notes, is_traced: true)
 }
 
+test "written numbers fit on their cards, and bones still touch only their own family" {
+  seed = each(0..3)
+  notes = notes_from(numbered(sparse_meeting(seed), seed))
+  is_traced = each(false, true)
+  expect_only_family_touches(notes, is_traced)
+  expect_everything_in_its_place(notes, is_traced)
+}
+
 fn expect_cards_to_match_the_model(mentions: [Mention], top: Top, is_traced: Bool = false) {
   bones = model.bones_of(mentions)
   modeled = if is_traced {
@@ -317,6 +326,18 @@ test "a long meeting's cards match the model too" (seed: u16, top: SmallTop) {
 test "a traced picture's cards match the model too" (meeting: Meeting, seed: u16, top: SmallTop) {
   expect_cards_to_match_the_model(short_meeting(meeting), top, is_traced: true)
   expect_cards_to_match_the_model(sparse_meeting(seed), top, is_traced: true)
+}
+
+test "cards with written numbers match the model too, in the order that they're written" (
+  meeting: Meeting,
+  seed: u16,
+  top: SmallTop,
+  is_traced: Bool,
+) {
+  for plain in [short_meeting(meeting), sparse_meeting(seed)] {
+    expect_cards_to_match_the_model(numbered(plain, seed), top, is_traced)
+    expect_bones_in_order(notes_from(numbered(plain, seed)))
+  }
 }
 
 fn traced_looks(notes: Str, top: Top = 0) -> List<Text> {
@@ -368,6 +389,15 @@ test "shared roots take six colors in turn, and each keeps its own on every card
       expect diamond_color(card) == color and card.contains("stroke=\"{color}\"")
     }
   }
+}
+
+test "shared roots take their colors in order of number" {
+  colors = [("", ""), ("#9 ", "#4 ")].map(((first, second)) => {
+    svg = svg_of("Late\nA\n {first}x\n {second}y\nB\n x\n y")
+    [2, 3].map(bone => diamond_color(group(svg, "card-{bone}")))
+  })
+
+  expect colors[1] == colors[0].reversed()
 }
 
 fn expect_bones_in_order(notes: Str) {

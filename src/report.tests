@@ -1,5 +1,5 @@
 import ./model
-import ./samples { Meeting, Mention, notes_from, short_meeting, sparse_meeting }
+import ./samples { Meeting, Mention, notes_from, numbered, short_meeting, sparse_meeting }
 
 fn report_on(notes: Str, top: Top) -> Text { write(outline.parse(notes), top) }
 
@@ -263,7 +263,10 @@ test "any other # stays in the words" {
 
 fn modeled_report(mentions: [Mention], top: Int) -> List<Text> {
   (modeled, roots) = (model.causes_of(mentions, top), model.roots_of(mentions, top))
-  names = modeled.map(cause => "#{cause.number} {model.first_wording(mentions, cause.topic)}")
+  names = Map.of(modeled, cause => {
+    (cause.number, "#{cause.number} {model.first_wording(mentions, cause.topic)}")
+  })
+
   var lines: List<Text> = ["Visas are late"]
   for at, root in roots {
     if at == 0 or root.is_first != roots[at - 1].is_first {
@@ -273,9 +276,7 @@ fn modeled_report(mentions: [Mention], top: Int) -> List<Text> {
     var facts: List<Text> = if root.is_circle { ["circle"] } else { [] }
     facts.push(root.backers.with_noun("backer", "backers"))
     facts.push("drives {root.headings.join(" · ")}")
-    lines.push(
-      "{root.rank}. {root.numbers.map(n => names[n - 1]).join(" + ")} [{facts.join("; ")}]"
-    )
+    lines.push("{root.rank}. {root.numbers.map(n => names[n]).join(" + ")} [{facts.join("; ")}]")
   }
 
   for at, cause in modeled.filter(cause => cause.is_best).sorted_by(cause => -cause.votes) {
@@ -283,7 +284,7 @@ fn modeled_report(mentions: [Mention], top: Int) -> List<Text> {
     drivers = roots.filter(root => root.driven.has(cause.topic)).map(root => "#{root.numbers[0]}")
     is_root = roots.any(root => root.numbers.has(cause.number))
     origin = if is_root { "a root" } else { "from {drivers.join(", ")}" }
-    lines.push("{names[cause.number - 1]} [{cause.votes.with_noun("vote", "votes")}; {origin}]")
+    lines.push("{names[cause.number]} [{cause.votes.with_noun("vote", "votes")}; {origin}]")
   }
 
   lines
@@ -293,6 +294,13 @@ type SmallTop = Int where 1 <= it <= 20
 
 test "the report matches a plain model" (meeting: Meeting, seed: u16, top: SmallTop) {
   for mentions in [short_meeting(meeting), sparse_meeting(seed)] {
+    expect report_on(notes_from(mentions), top) == modeled_report(mentions, top).join("\n") + "\n"
+  }
+}
+
+test "so does a report with written numbers" (meeting: Meeting, seed: u16, top: SmallTop) {
+  for plain in [short_meeting(meeting), sparse_meeting(seed)] {
+    mentions = numbered(plain, seed)
     expect report_on(notes_from(mentions), top) == modeled_report(mentions, top).join("\n") + "\n"
   }
 }

@@ -26,7 +26,7 @@ pub type Meeting = List<Remark> where it.size <= 40
 
 // A line of the notes. `path` has the topics that lead to it from its heading, and ends with its
 // own. Lines with the same topic name the same thing, however `text` spells it.
-pub data Mention { path: List<Text>, text: Text, voters: List<Text> }
+pub data Mention { path: List<Text>, text: Text, voters: List<Text>, number: Int? = none }
 
 fn depth_after(depth: Int, move: Move) -> Int {
   match move {
@@ -96,10 +96,27 @@ pub fn sparse_meeting(seed: Int) -> List<Mention> {
   mentions
 }
 
+// Writes numbers on about half of the causes, each on only some of its lines. Many are low enough
+// to be in the way of the other causes, and the rest have up to six digits.
+pub fn numbered(take mentions: List<Mention>, seed: Int) -> List<Mention> {
+  var rng = random.new(seed), chosen = Map<Text, Int>()
+  for edit mention in mentions {
+    if mention.path.size < 2 or rng.chance(0.5) { continue }
+
+    topic = mention.path[mention.path.size - 1]
+    number = 1 + rng.below([3, 12, 999, 999_999][rng.below(4)])
+    if not chosen.has(topic) and not chosen.values().has(number) { chosen[topic] = number }
+    if chosen.get(topic) is some(own) { mention.number = own }
+  }
+
+  mentions
+}
+
 pub fn notes_from(mentions: [Mention]) -> Text {
   var notes = "Visas are late\n"
-  for Mention { path, text, voters } in mentions {
-    notes.add("{" ".repeat(path.size)}{text} [{voters.join(", ")}]\n")
+  for Mention { path, text, voters, number } in mentions {
+    label = if number is some(written) { "#{written} " } else { "" }
+    notes.add("{" ".repeat(path.size)}{label}{text} [{voters.join(", ")}]\n")
   }
 
   notes
