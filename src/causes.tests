@@ -1,3 +1,7 @@
+import random
+import ./ranking
+import ./samples { Meeting, notes_from, short_meeting, sparse_meeting }
+
 fn causes_in(notes: Str) -> Map<Text, Cause> { gather(outline.parse(notes)) }
 
 test "a cause in several places has one number, however it's capitalized or spaced" {
@@ -54,4 +58,40 @@ test marks_of_x {
   "Late\nA\n x\n  y\nB\n x\nC\n x" => (true, false)
   "Late\nA\n y\n  x\nB\n y"        => (false, false)
   "Late\nA\n x\n  y\n   x\nB\n x"  => (true, false)
+}
+
+fn votes_and_gold(notes: Str) -> Map<Text, (Int, Bool)> {
+  all = causes_in(notes).values()
+  is_best = ranking.highlights(all.map(cause => cause.votes()), 3)
+  Map.of(all, cause => (cause.text, (cause.votes(), is_best[cause.index])))
+}
+
+test "writing numbers changes no cause's votes or gold" (meeting: Meeting, seed: u16) {
+  for mentions in [short_meeting(meeting), sparse_meeting(seed)] {
+    expect votes_and_gold(notes_from(samples.numbered(mentions, seed)))
+      == votes_and_gold(notes_from(mentions))
+  }
+}
+
+test "the last meeting's numbers stay, however lines are added, removed or moved" (seed: u16) {
+  last = causes_in(notes_from(sparse_meeting(seed)))
+  var rng = random.new(seed), lines = List.filled_by(20, n => "New {n}"), kept = List<Text>()
+  for key, cause in last {
+    if rng.chance(0.2) { continue }
+
+    kept.push(key)
+    lines.push("#{cause.number} {cause.text}")
+    if rng.chance(0.3) { lines.push(cause.text) }
+  }
+
+  rng.shuffle(edit lines)
+  var notes = "Late\nStaff\n", depth = 0
+  for line in lines {
+    depth = 1 + rng.below(depth + 1)
+    notes.add("{" ".repeat(depth)}{line}\n")
+  }
+
+  next = causes_in(notes)
+  for key in kept { expect next[key].number == last[key].number }
+  expect Set.of(next.values().map(cause => cause.number)).size == kept.size + 20
 }

@@ -87,3 +87,11 @@ test "writing a cause's own causes out again changes no root's backers, headings
       == described(notes_from(mentions)).sorted()
   }
 }
+
+test "writing numbers changes no root's backers, headings or rank" (meeting: Meeting, seed: u16) {
+  for mentions in [short_meeting(meeting), sparse_meeting(seed)] {
+    // Only the order of roots that tie may change.
+    expect described(notes_from(samples.numbered(mentions, seed))).sorted()
+      == described(notes_from(mentions)).sorted()
+  }
+}

@@ -36,3 +36,15 @@ awk 'BEGIN {
 expect_count report '^1\. #1 Cause 0 + .* + #10000 Cause 9999 \[circle; 10000 backers; drives Staff\]$' 1
 expect_count report 'a root\]$' 10000
 expect_count fish.svg 'class="star"' 20001
+
+# 10,000 roots. The later half have the even numbers written on them, from the highest down, so the
+# earlier half are left with the odd ones.
+awk 'BEGIN {
+  print "Late\nStaff"
+  for (i = 1; i < 10000; i += 2) print " Cause " i
+  for (i = 10000; i > 0; i -= 2) print " #" i " Cause " i
+}' | trace
+awk 'BEGIN {
+  print "Late\n\nOther roots"
+  for (i = 1; i <= 10000; i++) print "1. #" i " Cause " i " [0 backers; drives Staff]"
+}' | cmp - report
