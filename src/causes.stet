@@ -93,7 +93,14 @@ pub fn gather(entries: [Entry]) -> Map<Text, Cause> {
   }
 
   var causes = in_order(numbering.assign(entries))
+  spec blank = causes
   for at, entry in entries {
+    invariant every key: Text { causes.has(key) == blank.has(key) }
+    invariant every key, cause in causes {
+      cause.index == blank[key].index and cause.number == blank[key].number
+    }
+
+    invariant every index, cause in causes.values() { cause.index == index }
     invariant every key, cause in causes { sums_up(cause, key, entries[..at]) }
 
     if entry.depth < 2 { continue }
@@ -116,10 +123,33 @@ pub fn gather(entries: [Entry]) -> Map<Text, Cause> {
 }
 
 // Returns a cause for each number, from the lowest, with no places yet.
-fn in_order(take numbers: Map<Text, Int>) -> Map<Text, Cause> {
+fn in_order(numbers: Map<Text, Int>) -> Map<Text, Cause> {
+  proved require numbering.are_distinct(numbers)
+  claim every key: Text { result.has(key) == numbers.has(key) }
+  claim every key, cause in result { numbers.get(key) == cause.number and sums_up(cause, key, []) }
+  claim every index, cause in result.values() { cause.index == index }
+  claim every _, a in result {
+    every _, b in result { (a.index < b.index) == (a.number < b.number) }
+  }
+
+  keys = numbers.keys().sorted_by(key => numbers[key])
+  prove every j in 0..keys.size {
+    every i in 0..j { keys[i] != keys[j] }
+  }
+
   var causes = Map<Text, Cause>()
-  for index, (key, number) in numbers.into_list().sorted_by(pair => pair.1) {
-    causes[key] = Cause { index, number }
+  for index, key in keys {
+    invariant causes.keys() == keys[..index]
+    invariant every at, cause in causes.values() { cause.index == at }
+    invariant every seen, cause in causes {
+      0 <= cause.index < index
+        and keys[cause.index] == seen
+        and numbers.get(seen) == cause.number
+        and sums_up(cause, seen, [])
+    }
+
+    prove not causes.has(key)
+    causes[key] = Cause { index, number: numbers[key] }
   }
 
   causes

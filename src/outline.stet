@@ -135,6 +135,7 @@ spec fn rows_of(input: [u8]) -> [[u8]] { (input.strip_prefix("\u{feff}") else in
 
 // Returns none for a mistake.
 spec fn wording_in(line: Line, depth: Int) -> Wording? {
+  opaque
   if line.wording_at(depth) returns wording { wording } else { none }
 }
 
@@ -241,6 +242,10 @@ fn Reader.read(edit self, bytes: [u8]) {
   line = parse_line(source) else return
   if @entries.is_empty() {
     if not line.voters.is_empty() { fail Mistake.misplaced_votes }
+    prove wording_in(line, 0) == Wording { text: line.text, key: line.key } by {
+      unfold wording_in(line, 0)
+    }
+
     @entries.push(Entry { text: line.text, key: line.key, depth: 0, heading: 0 })
     return
   }
@@ -248,11 +253,27 @@ fn Reader.read(edit self, bytes: [u8]) {
   parent = @parent_at(line.indent)
   if parent == 0 and not line.voters.is_empty() { fail Mistake.misplaced_votes }
 
+  position = @add_line(parent, line)
+  @open.push(OpenEntry { indent: line.indent, position })
+}
+
+// Returns the position of the line's entry.
+fn Reader.add_line(edit self, parent: Int, line: Line) -> Int {
+  proved require 0 <= parent < @entries.size
+  claim @open == old @open
+  claim if succeeds {
+    result >= 1
+      and adds(old @entries, line, result, @entries)
+      and @entries[parent].children.has(result)
+  }
+
   wording = line.wording_at(@entries[parent].depth + 1)
+  prove wording_in(line, @entries[parent].depth + 1) == wording
   position = @find_or_add(parent, wording)
+  prove wording_in(line, @entries[position].depth) == wording
   if wording.number is some(number) { @write_number(position, number) }
   @entries[position].voters.extend(line.voters)
-  @open.push(OpenEntry { indent: line.indent, position })
+  position
 }
 
 // Closes the entries that a line with this indentation isn't under, and returns the one it
@@ -331,6 +352,8 @@ fn is_like_number(word: Str) -> Bool {
 
 // Takes a cause's number off its words. The problem and a heading keep all of theirs.
 fn Line.wording_at(self, depth: Int) -> Wording {
+  claim if succeeds and depth < 2 { result == Wording { text: @text, key: @key } }
+
   if depth < 2 or not @starts_like_number { return Wording { text: @text, key: @key } }
 
   (first, rest) = @text.cut(' ')
