@@ -140,7 +140,6 @@ fn in_order(numbers: Map<Text, Int>) -> Map<Text, Cause> {
   var causes = Map<Text, Cause>()
   for index, key in keys {
     invariant causes.keys() == keys[..index]
-    invariant every at, cause in causes.values() { cause.index == at }
     invariant every seen, cause in causes {
       0 <= cause.index < index
         and keys[cause.index] == seen

@@ -277,6 +277,7 @@ fn count_backers(links: Chains, ballots: [List<Int>]) -> List<Int> {
 
   var counts = List.filled(links.size, 0)
   for at, ballot in ballots {
+    // The counts are those of the people so far.
     invariant every cause, count in counts {
       count == backers_of(cause, links.links, ballots[..at])
     }
