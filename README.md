@@ -48,6 +48,35 @@ a voter with no letter before its first digit, as in `[5 votes]`, or whose last 
 `×` and then digits, as in `[Ana x2]`. "Max2" and "Desk 4" are names. There's no list of those
 present, so "Ana x 2", "Ana (x2)" and a misspelled name each count as another person.
 
+## Keeping a cause's number
+
+Causes are numbered in the order that they're first written, so one new line can move every later
+number. To keep a number that the minutes cite, start the cause's line with it, after any list mark:
+
+    Late
+    Staff
+      Too few officers [Ana, Bo]
+        #12 Hiring freeze [Cy]
+    Systems
+      Old scanners [Di]
+
+"Hiring freeze" is now 12 in the picture, the key and the report. The other causes are numbered among
+themselves from 1, so "Too few officers" is 1 and "Old scanners" is 2. They skip any number that's
+written, so with `#2 Hiring freeze`, "Old scanners" would be 3. Only written numbers stay put, so write
+in every one that the minutes cite.
+
+- A written number is `#`, the digits 0 to 9, and then white space. Leading zeros are dropped, and
+  gaps are fine. It isn't part of the cause's words, and one of the cause's lines is enough.
+- Whatever is ordered or named by number, such as tied roots or a circle, goes by these numbers. Bones
+  keep the order in which they're written.
+- It's a mistake to write a number outside 1 to 999999, a number with no words after it, one number
+  on two causes, or two different numbers on a cause's lines.
+- Any other `#` stays in the words, as in "#1st floor", "# 5", "Desk #4", or a second number after
+  the first. So does one on the problem or a heading.
+
+**A cause whose words start like a number needs a number written before them,** on each of its lines.
+`#3 window is shut` is cause 3, "window is shut", so write `#50 #3 window is shut` to keep the "#3".
+
 ## Reading the picture
 
 Each cause has its reference number on the left, and its votes, after a dot, on the right. A key
@@ -119,8 +148,8 @@ such root's numbers, words, rank and backers. Numbers, votes and gold stay as th
 ## What's proved
 
 These hold whenever the step in question finishes. That it never panics isn't proved. The proofs
-start from what each line says (its indentation, words and voters), and stop where a line or a card
-is handed over to be written as SVG.
+start from what each line says (its indentation, number, words and voters), and stop where a line or
+a card is handed over to be written as SVG.
 
 - **The notes become a tree.** If they're accepted, each line has an entry, under that of the nearest
   line above it that's indented less, or else under the problem. Each entry but the problem has one
@@ -134,8 +163,9 @@ is handed over to be written as SVG.
   meets the one it explains.
 - **Bones alternate.** In the layout, the spine is level, a bone on a level one is upright, ready to
   be slanted, and a bone on an upright one is level. No card is smaller than the size it was given.
-- **One number.** Every cause has one number, which no other cause has, and they run from 1 with no
-  gaps.
+- **One number.** Every cause has one number, which no other cause has. If a number is written on any
+  of its lines, it's that one, whatever else the notes say. The other causes take the lowest numbers
+  from 1 that are left, in the order that they're first written.
 - **Votes count once.** A cause's votes are the people who voted for it in any place, once each.
 - **Ties.** A cause is picked as best supported exactly when it has a vote and fewer than N causes
   have more. None is passed over for one with the same votes or fewer, and fewer than N are picked
@@ -160,9 +190,11 @@ is handed over to be written as SVG.
 
 ## What's only tested
 
-- Reading a single line, which includes dropping its list mark, parting its voters, deciding when two
-  lines name the same cause or person, and which notes are accepted or refused. Generated notes mean
-  the same with any list marks, final full stops, quotes, dashes and separators.
+- Reading a single line, which includes dropping its list mark, reading its number, parting its
+  voters, deciding when two lines name the same cause or person, and which notes are accepted or
+  refused. Generated notes mean the same with any list marks, final full stops, quotes, dashes and
+  separators.
+- That writing numbers changes no cause's votes or gold, and no root's backers, headings or rank.
 - Wrapping words, sizing cards, slanting the layout and writing the SVG. Tests read pictures of
   short and long meetings back, and measure them:
   - Only the right strokes touch, and each bone is drawn once, in order, level or slanted by turns,
@@ -171,7 +203,7 @@ is handed over to be written as SVG.
     Those that run from the right are marked so on every line.
   - The head touches only the spine, the key touches no part of the fish, and all is on the page.
   - Each card's words, number, votes and highlights match a plain model, and so do the key's words.
-    That includes numbering the causes in the order that they're first written.
+    That includes meetings with written numbers, and the order of the key's rows.
   - A shared root has the same color on each of its cards and in the key.
 - Tracing, against a plain model on generated meetings:
   - Which roots are circles, all of the report's words, including its "from" lists, and that
