@@ -147,46 +147,53 @@ such root's numbers, words, rank and backers. Numbers, votes and gold stay as th
 
 ## What's proved
 
-These hold whenever the step in question finishes. That it never panics isn't proved. The proofs
-start from what each line says (its indentation, number, words and voters), and stop where a line or
-a card is handed over to be written as SVG.
+The proofs cover the steps between reading the lines and writing the result. These gaps apply to
+every rule below:
 
-- **The notes become a tree.** If they're accepted, each line has an entry, under that of the nearest
-  line above it that's indented less, or else under the problem. Each entry but the problem has one
-  parent, is one level deeper, and knows its heading. It has the words of its first line and the
-  voters of all its lines, and there are no other entries or voters.
-- **Bones keep to themselves.** In the layout, before it's slanted, a bone may touch only its own
-  card, the bone it explains and its own smaller bones. All other bones and cards are at least 16
-  units apart. The head and the key aren't part of the layout.
+- **Reading a line is only tested.** That includes its number, its voters, whether two wordings name
+  the same cause or person, and which notes are refused.
+- **Writing the result is only tested.** That includes all of the report and the key, and that the
+  picture puts each bone and card where the layout says. The layout is the plan of the bones and
+  cards, before they're slanted, without the head or the key.
+- It isn't proved that the program always finishes without crashing.
+
+The rules:
+
+- **The notes become a tree.** Each heading or cause goes under the nearest line above it that's
+  indented less, or else under the problem. Lines that repeat under the same parent make one bone, with
+  the words of the first and the voters of all. No line or voter is lost, and none is added.
+- **Bones keep to themselves.** In the layout, a bone may touch only its own card, the bone it
+  explains and its own smaller bones. All other bones and cards are at least 16 pixels apart.
 - **Nothing is left out or loose.** The layout has a bone and a card for every heading and for every
-  place of a cause, and each is handed over to be drawn. Each card meets its bone, and each bone
-  meets the one it explains.
-- **Bones alternate.** In the layout, the spine is level, a bone on a level one is upright, ready to
-  be slanted, and a bone on an upright one is level. No card is smaller than the size it was given.
+  place of a cause, and each is sent to be drawn. Each card meets its bone, and each bone meets the
+  one it explains.
+- **Bones alternate.** In the layout, the spine is level, and the bones on it are upright and level by
+  turns. The upright ones are slanted when they're drawn.
 - **One number.** Every cause has one number, which no other cause has. If a number is written on any
-  of its lines, it's that one, whatever else the notes say. The other causes take the lowest numbers
-  from 1 that are left, in the order that they're first written.
+  of its lines, it's that one. The other causes take the lowest numbers from 1 that are left, in the
+  order that they're first written.
 - **Votes count once.** A cause's votes are the people who voted for it in any place, once each.
 - **Ties.** A cause is picked as best supported exactly when it has a vote and fewer than N causes
-  have more. None is passed over for one with the same votes or fewer, and fewer than N are picked
-  only if no other cause has a vote.
-- **Recurring causes.** A cause counts as recurring exactly when it's in two or more places, and as a
-  shared root, without `--trace`, exactly when it's under two or more headings and has no deeper
-  cause anywhere. Up to six shared roots are all assigned different colors.
-- **No cause is lost in tracing.** Each is a root, is part of one, or is driven by one. A root's
-  causes all drive each other, no other cause drives them, and no root is found twice.
+  have more, where N is `--top`. So causes that tie are all picked, or none is. Fewer than N are
+  picked only if no other cause has a vote.
+- **Recurring causes.** A cause recurs exactly when it's in two or more places. Without `--trace`, it
+  earns a diamond exactly when it's under two or more headings and has no deeper cause anywhere. Up to
+  six such causes are all assigned different colors.
+- **No cause is lost in tracing.** Each is a root, is part of one, or is driven by one. The causes in
+  a root all drive each other, no other cause drives them, and no root is found twice.
 - **Backers count once.** A root's backers are the people who voted for one of its causes or for one
-  that it drives, once each, and its headings are just those that it drives. Ranks, the roots' order
-  and which are to fix first are as given above. No root is passed over for one with the same backers
-  or fewer.
-- **Stars and diamonds follow the findings** that the picture is given. A cause has a star exactly
-  when its root is to fix first, and a diamond exactly when it's a root that isn't flagged as a
-  circle and drives two or more headings. That flag is only tested.
-- **Each card is its own.** The card that's drawn for a bone has the number, the votes and the kinds
-  of highlight of the cause that its entry lists, and was given that entry's words to wrap. The key
-  is given every cause, with the kinds of highlight that it has earned.
-- **Checks come first.** The picture or the report is saved or printed only after the notes have been accepted, and
-  `--out` has been checked against them. That check itself is only tested.
+  that it drives, once each. Its headings are just those that it drives.
+- **Roots are ranked fairly.** Their ranks, their order and which are to fix first follow "Tracing
+  causes to their roots" above. No root is passed over for one with the same backers or fewer.
+- **Stars and diamonds.** With `--trace`, a cause earns a star exactly when it's a root to fix first,
+  or part of one. It earns a diamond exactly when it's a root that isn't a circle and drives two or
+  more headings. Telling which roots are circles is only tested, and so is that the picture gets the
+  roots for the same notes and the same `--top`.
+- **Each card is its own.** The card that's sent to be drawn on a bone is made from that bone's words,
+  and has its cause's number, votes and kinds of highlight.
+- **Checks come first.** No picture or report is saved or printed until the notes have been accepted
+  and `--out` has been checked against them. The check itself is only tested, and spares a file only
+  if it holds exactly what was read. So notes that a pipe alters on the way in can be overwritten.
 
 ## What's only tested
 
