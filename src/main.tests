@@ -79,15 +79,34 @@ test "--out saves what would have been printed" with scenarios {
   })
 }
 
+const refused = CommandResult { exit_code: 2, stderr: "fishbone: --out would replace the notes\n" }
+
 test "neither the notes nor an earlier picture are lost to a mistake" with scenarios {
   with_tool(() => {
-    expect run_command("notes -o ./notes")
-      == CommandResult { exit_code: 2, stderr: "fishbone: --out would replace the notes\n" }
+    expect run_command("notes -o ./notes") == refused
     expect read_file("notes") == notes
 
     write_file("fish.svg", "earlier")
     expect run_command("-o fish.svg", input: "Late [Ana]").exit_code == 1
     expect read_file("fish.svg") == "earlier"
+  })
+}
+
+test "the notes outlive a swap of their name and the picture's" with scenarios {
+  with_tool(() => {
+    expect run_command("notes --out fish.svg") == CommandResult {}
+    expect run_command("fish.svg --out notes") == refused
+    expect read_file("notes") == notes
+  })
+}
+
+test "the notes outlive a pipe that drops their comments" with scenarios {
+  with_tool(() => {
+    written = "Late\r\n// May meeting\r\nStaff\r\n\tHiring freeze [Ana x2]\r\n"
+    write_file("notes", written)
+    expect run_command("--report --out notes", input: "Late\nStaff\n  Hiring freeze [Ana]\n")
+      == refused
+    expect read_file("notes") == written
   })
 }
 
