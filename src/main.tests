@@ -1,6 +1,6 @@
 // These tests run the real main on a simulated machine.
-import server/scenarios { CommandResult, read_file, run_command, write_file }
-import ./samples { Meeting, notes_of, picture_of }
+import server/scenarios { CommandResult, read_file, read_file_bytes, run_command, write_file }
+import ./samples { Meeting, Phrase, notes_of, picture_of }
 
 const notes = "Late\nPeople\n  Leave [Ana]\n    Freeze [Ana, Bo]\nTools\n  Freeze [Bo]\n"
 
@@ -122,6 +122,105 @@ test "the notes outlive any run, however they're passed in" (meeting: Meeting) w
     result = run_command("{source} --out {out}", input: written)
     expect read_file("notes") == written
     expect result.exit_code == if out.ends_with("notes") { 2 } else { 0 }
+  })
+}
+
+table Encoding | mark: Str {
+  utf8         | ""
+  marked_utf8  | "\u{feff}"
+  utf16_le     | "\u{feff}"
+  utf16_be     | "\u{feff}"
+}
+
+fn Encoding.bytes_of(self, text: Str) -> List<u8> {
+  marked = "{@mark}{text}"
+  match self {
+    :utf8 | :marked_utf8 => marked.into_bytes()
+    :utf16_le => marked.to_utf16().flat_map(unit => copy unit.le_bytes()[..])
+    :utf16_be => marked.to_utf16().flat_map(unit => copy unit.be_bytes()[..])
+  }
+}
+
+table Indent | text: Str {
+  space      | " "
+  tab        | "\t"
+  no_break   | "\u{a0}"
+  wide       | "\u{3000}"
+  hidden     | "\u{200f} \u{200b}"
+}
+
+table LineBreak | text: Str {
+  lf            | "\n"
+  crlf          | "\r\n"
+  cr            | "\r"
+  vertical_tab  | "\u{b}"
+  form_feed     | "\u{c}"
+  next_line     | "\u{85}"
+  line          | "\u{2028}"
+  paragraph     | "\u{2029}"
+}
+
+// The program would refuse most of these as its input, but a pipe can mend them on the way in.
+data SavedNotes {
+  cause: Phrase,
+  indent: Indent,
+  line_break: LineBreak,
+  encoding: Encoding,
+  rest: List<u8>,
+}
+
+fn SavedNotes.bytes(self) -> List<u8> {
+  lines = ["Late", "// May", "Staff", "{@indent.text}{@cause.text}"].map(line => "{line}")
+  @encoding.bytes_of(lines.join(@line_break.text)) + @rest
+}
+
+test "notes with a cause are never replaced, however they're saved and whatever is read" (
+  saved: SavedNotes,
+  meeting: Meeting,
+) with scenarios {
+  input = each(notes_of(meeting), picture_of(notes_of(meeting), 3, is_traced: false), "")
+  with_tool(() => {
+    write_file("saved", saved.bytes())
+    write_file("input", input)
+    for arguments in ["input", "-", "--report", "input --trace"] {
+      expect run_command("{arguments} --out saved", input: input) == refused
+      expect read_file_bytes("saved") == saved.bytes()
+    }
+  })
+}
+
+type Piece = word | space | invisible | line_break
+
+test "a file is refused exactly when it has an indented line that isn't blank" (
+  pieces: List<Piece>,
+  line_break: LineBreak,
+  encoding: Encoding,
+) with scenarios {
+  text = pieces.map(piece => match piece {
+    :word => "Работа"
+    :space => " "
+    :invisible => "\u{200d}"
+    :line_break => "{line_break.text}"
+  })
+
+  seen = pieces.filter(piece => piece != :invisible)
+  is_spared = seen
+    .split_where(piece => piece == :line_break)
+    .any(line => line.first() == Piece.space and line.has(:word))
+  with_tool(() => {
+    write_file("file", encoding.bytes_of(text.join("")))
+    expect run_command("notes --out file") == if is_spared { refused } else { CommandResult {} }
+    expect (read_file("file") == run_command("notes").stdout) == not is_spared
+  })
+}
+
+test "any earlier picture or report is replaced" (meeting: Meeting) with scenarios {
+  options = each("", "--trace", "--report")
+  with_tool(() => {
+    indented = " \u{200b} {notes_of(meeting)}"
+    expect run_command("{options} --out earlier", input: indented) == CommandResult {}
+    expect run_command("notes --out earlier") == CommandResult {}
+    expect read_file("earlier") == run_command("notes").stdout
   })
 }
 
