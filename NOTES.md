@@ -27,6 +27,7 @@
 11. A written number stays with its cause, however other lines are added, removed or moved.
 12. Writing a number changes no cause's votes or gold, and no root's backers, headings or rank.
 13. Notes with no written number give the same bytes as they did before numbers could be written.
+14. `--out` never replaces notes that have a cause, however the input arrived.
 
 ## Other rules
 - Two causes, headings or voters are the same if they differ only in case, spacing, invisible
@@ -80,5 +81,5 @@
   from, so tabs and spaces aren't interchangeable.
 - Lines end with LF or CR LF. Any other line break, or a control character other than a tab, is
   refused, even in a comment. White space at the end of a line is ignored, whatever its kind.
-- Nothing is written if the notes have a mistake, and `--out` may not name a file that holds exactly
-  the notes that were read, even if they came by standard input.
+- Nothing is written if the notes have a mistake. `--out` is checked first, so a refused file exits
+  with 2 even then.

@@ -88,8 +88,22 @@ below the fish lists the highlighted causes.
 | a diamond and a colored border | a root cause that turns up under several headings |
 | a dashed border | any other cause that's listed more than once |
 
-The exit code is 1 for a mistake in the notes, which is reported with its line, 2 for a wrong option
-or a file that can't be read, and 3 if the picture or the report can't be written.
+The exit code is 1 for a mistake in the notes, which is reported with its line, 2 for a wrong option,
+notes that can't be read or a refused `--out`, and 3 if the picture or the report can't be written.
+
+## Saving
+
+`--out` refuses, with exit code 2, to replace a file that may be notes. That's any file with an
+indented line that isn't blank, even notes with a mistake, and any exact copy of what was read. Other
+files are replaced without asking, including earlier pictures and reports. **If a refused file is
+really unwanted, delete it** and run the command again. The check has limits:
+
+- It refuses other indented files too, such as a report or a picture that an editor has indented.
+- Notes with no indented line, which have no cause yet, are spared only if they're an exact copy.
+- It reads UTF-8, and UTF-16 with a byte-order mark. In an older encoding such as Latin-1, it sees
+  only plain spaces and tabs as indentation. It doesn't look inside a word processor's document.
+- A file that it can't read is left alone, with exit code 3.
+- It can't stop the shell, so `> notes.txt` still destroys the notes.
 
 ## Tracing causes to their roots
 
@@ -192,8 +206,7 @@ The rules:
 - **Each card is its own.** The card that's sent to be drawn on a bone is made from that bone's words,
   and has its cause's number, votes and kinds of highlight.
 - **Checks come first.** No picture or report is saved or printed until the notes have been accepted
-  and `--out` has been checked against them. The check itself is only tested, and spares a file only
-  if it holds exactly what was read. So notes that a pipe alters on the way in can be overwritten.
+  and `--out` has passed its check. Which files that check refuses is only tested.
 
 ## What's only tested
 
@@ -221,6 +234,7 @@ The rules:
 - That with up to ten ribs, no other choice of sides packs them shorter, measured before they're
   slanted and without the tail. With more, it's a good choice but may not be the best.
 - The options, the exit codes, and that a mistake costs neither the notes nor an earlier picture.
+- That `--out` spares notes with a cause whatever is read, and replaces any picture or report.
 - Size. Time grows with the square of the number of causes: 10,000 take about a second, and 50,000
   about 16. Headings cost more: 500 take under a second, and 4,000 nearly a minute. With 10,000
   causes in long chains, circles and layers, `--report` took about 2 seconds at most, and `--trace`

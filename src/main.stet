@@ -27,13 +27,15 @@ fn report_error(exit_code: u8, message: Str) -> u8 {
   io.report(exit_code, "fishbone: {system.unquoted_line(message)}")
 }
 
-// Notes may come through a pipe, which doesn't say what file it read, so this compares contents.
+// Notes may come through a pipe, which doesn't say what file it read and may alter them, so this
+// goes by what the file holds.
 fn would_replace_notes(out: Path?, notes: [u8]) -> Bool {
-  if notes.is_empty() { return false }
-
   path = out else return false
   stat = io.stat(path) else return false
-  stat.kind is :file and stat.size == notes.size and io.read(path) == notes
+  if stat.kind is not :file or stat.size == 0 { return false }
+
+  contents = io.read(path)
+  contents == notes or outline.has_indented_line(contents)
 }
 
 fn main() -> u8 {

@@ -214,6 +214,14 @@ test "a file is refused exactly when it has an indented line that isn't blank" (
   })
 }
 
+test "a copy of what was read is refused, even with no indented line" with scenarios {
+  with_tool(() => {
+    write_file("headings", "Late\nStaff\n")
+    expect run_command("--out headings", input: "Late\nStaff\n") == refused
+    expect run_command("notes --out headings") == CommandResult {}
+  })
+}
+
 test "any earlier picture or report is replaced" (meeting: Meeting) with scenarios {
   options = each("", "--trace", "--report")
   with_tool(() => {

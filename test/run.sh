@@ -35,6 +35,10 @@ cp notes kept
 expect_exit 2 "$PROGRAM" --out notes < notes
 cmp notes kept
 
+expect_exit 2 "$PROGRAM" saved.svg --out notes
+sed 's/Ana/Cy/' notes | expect_exit 2 "$PROGRAM" --out link
+cmp notes kept
+
 printf 'Late\nPeople\n  Freeze [3]\n' > tally
 expect_exit 1 "$PROGRAM" tally
 expect_text err 'line 3: list the voters by name'
