@@ -4,8 +4,8 @@ import ./samples {
   sparse_meeting,
 }
 import ./viewer {
-  Figure, all_between, card_figure, group, line_figure, look_of, number_in, numbers_in, overlaps,
-  touches, unbroken, words_from_the_right, words_in,
+  Figure, all_between, card_figure, group, line_figure, lines_in, look_of, number_in, numbers_in,
+  overlaps, touches, unbroken, words_from_the_right, words_in,
 }
 
 fn svg_of(notes: Str) -> Text { draw(outline.parse(notes), 3) }
@@ -121,6 +121,16 @@ test "a problem with no headings is still a fish" {
 test "cards are drawn over the ends of the lines" {
   (_, from_first_card) = svg_of("Late\nA\n x\n  y\nB\n z").cut_text("id=\"card-")
   expect from_first_card is some(rest) and not rest.contains("<line ")
+}
+
+test "an ordinary word isn't cut, in the head or on a card" {
+  svg = svg_of(
+    "Delays at the Consulate-General\nStaff\n  Rework\n    Telecommunications outage\n"
+      + "    Non-machine-readable passports\n"
+  )
+  expect lines_in(group(svg, "head")) == ["Delays at the", "Consulate-", "General"]
+  expect lines_in(group(svg, "card-3")) == ["2", "Telecommunications", "outage"]
+  expect lines_in(group(svg, "card-4")) == ["3", "Non-machine-", "readable", "passports"]
 }
 
 test "the notes can't add markup" {

@@ -9,9 +9,11 @@ pub fn all_between(text: Str, opening: Str, closing: Str) -> List<Text> {
 
 pub fn group(svg: Str, id: Str) -> Text { all_between(svg, "<g id=\"{id}\"", "</g>")[0] }
 
-pub fn words_in(markup: Str) -> Text {
-  all_between(markup, "<text ", "</text>").map(text => text.cut('>').1 else "").join(" ")
+pub fn lines_in(markup: Str) -> List<Text> {
+  all_between(markup, "<text ", "</text>").map(text => "{text.cut('>').1 else ""}")
 }
+
+pub fn words_in(markup: Str) -> Text { lines_in(markup).join(" ") }
 
 // Leaves out the spaces, since a line may break inside a long word, and undoes any escapes.
 pub fn unbroken(words: Str) -> Text {
