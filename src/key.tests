@@ -2,11 +2,11 @@
 import ./model
 import ./outline
 import ./samples {
-  Meeting, Mention, long_meeting, notes_from, notes_of, numbered, picture_of, short_meeting,
-  sparse_meeting,
+  Meeting, Mention, Sentence, long_meeting, notes_from, notes_of, numbered, picture_of,
+  short_meeting, sparse_meeting, text_of,
 }
 import ./viewer {
-  badge_figures, card_figure, group, line_figure, page_figure, path_figure, rect_figure,
+  badge_figures, card_figure, group, line_figure, page_figure, path_figure, rect_figure, rejoined,
   text_figures, touches, unbroken, words_in,
 }
 
@@ -56,6 +56,20 @@ test "so is that of a traced meeting with many roots" {
 test "numbers of six digits fit in every column of the key" {
   notes = "Late\nA\n #999999 x [Ana]\n #888888 y\n  #100000 z [Bo]\nB\n x\n y\n #777777 w [Cy]"
   expect_the_key_in_its_place(notes, is_traced: each(false, true))
+}
+
+test "every column grows to hold words of up to 30 characters" (
+  cause: Sentence,
+  heading: Sentence,
+) {
+  (x, a) = (text_of(cause), text_of(heading))
+  notes = "Late\n- {a}\n - {x} [Ana]\n - y {x}\n  z\nB\n - {x}\n - y {x}"
+  expect rejoined(words_in(group(picture_of(notes, 1, is_traced: true), "key"))) == rejoined(
+    "Fix first 1 {x} Rank 1 · 1 backer Best supported 1 {x} 1 vote "
+      + "Root causes under several headings 1 {x} Drives {a} · B 3 z Drives {a} · B "
+      + "Other causes that recur 2 y {x} 2 places, under {a} · B"
+  )
+  expect_the_key_in_its_place(notes, is_traced: true)
 }
 
 test "a traced key starts with the roots to fix first, under the only star in it" {

@@ -1,3 +1,5 @@
+import ./samples
+
 const font = Font { size: 10 }
 
 fn width_of(text: Str) -> Int { font.line(text).width }
@@ -39,4 +41,31 @@ test "wrapping loses no letters and stays within the width" (words: List<Word>, 
   paragraph = font.wrap(text, width)
   expect paragraph.width() <= width
   expect paragraph.lines.map(line => line.text).join("").replace(" ", "") == text.replace(" ", "")
+}
+
+// Puts as many words on each line as fit.
+fn filled(words: [Text], width: Int) -> List<Text> {
+  var lines = List<Text>()
+  for word in words {
+    if lines.last() is some(last) and width_of("{last} {word}") <= width {
+      lines[lines.size - 1].add(" {word}")
+    } else {
+      lines.push(word)
+    }
+  }
+
+  lines
+}
+
+test "words that all fit are parted only at spaces, into the fewest and narrowest lines" (
+  sentence: samples.Sentence,
+  width: Width,
+) {
+  words = sentence.map(word => word.text()).filter(word => width_of(word) <= width)
+  fewest = filled(words, width).size
+  var narrowest = 1
+  while filled(words, narrowest).size > fewest { narrowest += 1 }
+  lines = font.wrap(words.join(" "), width).lines
+  expect lines.map(line => line.text.replace("\u{2067}", "").replace("\u{2069}", ""))
+    == filled(words, narrowest)
 }

@@ -1,11 +1,11 @@
 import ./model
 import ./samples {
-  Meeting, Mention, long_meeting, notes_from, notes_of, numbered, picture_of, short_meeting,
-  sparse_meeting,
+  Meeting, Mention, Sentence, long_meeting, notes_from, notes_of, numbered, picture_of,
+  short_meeting, sparse_meeting, text_of,
 }
 import ./viewer {
   Figure, all_between, card_figure, group, line_figure, lines_in, look_of, number_in, numbers_in,
-  overlaps, touches, unbroken, words_from_the_right, words_in,
+  overlaps, rejoined, touches, unbroken, words_from_the_right, words_in,
 }
 
 fn svg_of(notes: Str) -> Text { draw(outline.parse(notes), 3) }
@@ -263,6 +263,15 @@ test "words of any length keep off a card's number and its votes, on both sides 
   cause = "{text} [{voters}]"
   expect_everything_in_its_place("Late\nA\n {cause}\n b\n  {cause}\nB\n {cause}\n b\n  {cause}")
   expect_everything_in_its_place("Late\nA\n {cause}\n  {cause}\nB\n {cause}\n  {cause}")
+}
+
+test "every card grows to hold words of up to 30 characters" (sentence: Sentence, is_traced: Bool) {
+  text = text_of(sentence)
+  notes = "Late\n- {text}\n - {text} [Ana]\nB\n b\n  - {text}"
+  expect cards_in(picture_of(notes, 3, is_traced)).map(words => rejoined(words))
+    == [text, "1 {text} 1", "B", "2 b", "1 {text} 1"].map(words => rejoined(words))
+  expect_only_family_touches(notes, is_traced)
+  expect_everything_in_its_place(notes, is_traced)
 }
 
 test "a traced picture's bones touch only their own family, and its stars are inside their cards" (

@@ -15,6 +15,35 @@ pub table Phrase | text: Str {
   unbroken       | "Aufenthaltserlaubnisverlängerungsantrag"
 }
 
+// Each is one character to a reader, in a script that uses spaces.
+pub table Character | text: Str {
+  wide              | "W"
+  narrow            | "i"
+  accented          | "e\u{301}"
+  soft_hyphenated   | "m\u{ad}"
+  cyrillic          | "Ж"
+  arabic            | "ش"
+  korean            | "한"
+  hindi             | "कि"
+  digit             | "7"
+  slash             | "/"
+  hyphen            | "-"
+}
+
+pub type Spelling = List<Character> where 1 <= it.size <= 30
+pub type Length = Int where 1 <= it <= 30
+
+// Its spelling is repeated to make up its length.
+pub data Word { spelling: Spelling, length: Length }
+
+pub fn Word.text(self) -> Text {
+  List.filled_by(@length, at => "{@spelling[at % @spelling.size].text}").join("")
+}
+
+pub type Sentence = List<Word> where 1 <= it.size <= 5
+
+pub fn text_of(sentence: Sentence) -> Text { sentence.map(word => word.text()).join(" ") }
+
 pub type Voter = ana | bo | cy
 
 // How a line is indented, compared with the one before.

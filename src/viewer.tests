@@ -25,6 +25,12 @@ pub fn unbroken(words: Str) -> Text {
   plain
 }
 
+// Leaves out the marks for direction, and any gap after a hyphen. A word that's cut anywhere else
+// still has its gap.
+pub fn rejoined(words: Str) -> Text {
+  words.replace("\u{2067}", "").replace("\u{2069}", "").replace("- ", "-")
+}
+
 // Returns the words that a viewer lays out from right to left as a whole, with no spaces. It takes
 // each line by itself, and goes from left to right except inside a right-to-left isolate.
 pub fn words_from_the_right(markup: Str) -> Text {
