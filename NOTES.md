@@ -26,8 +26,10 @@
     headings or rank.
 11. A written number stays with its cause, however other lines are added, removed or moved.
 12. Writing a number changes no cause's votes or gold, and no root's backers, headings or rank.
-13. Notes with no written number give the same bytes as they did before numbers could be written.
+13. Notes with no written number give the same bytes as they did before numbers could be written,
+    except as rules 14 and 15 require.
 14. `--out` never replaces notes that have a cause, however the input arrived.
+15. A word of up to 30 characters, in a script that uses spaces, is broken only after a hyphen.
 
 ## Other rules
 - Two causes, headings or voters are the same if they differ only in case, spacing, invisible
@@ -52,6 +54,10 @@
 - Ribs keep their order, starting at the head, and the first is above the spine. On any bone, the
   first cause is nearest its base.
 - A deeper bone is smaller in its thickness. Its length is whatever its own causes need.
+- A word that fits its shape's usual width isn't broken, even at a hyphen. A wider one may break after
+  `-` or U+2010, but not after a dash, a non-breaking hyphen, or a hyphen at its start or its end.
+- A word's 30 characters are those that a reader sees, with its letters and digits counted apart
+  from its punctuation. They start again after a hyphen, or a character of a script without spaces.
 - Words run from the right if their first letter is in Arabic, Hebrew or a script like them.
 - A vote is a person's name beside a cause. There's no list of those present.
 - A vote counts only for the cause that it's beside, and not for what that cause explains, though it

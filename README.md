@@ -88,6 +88,10 @@ below the fish lists the highlighted causes.
 | a diamond and a colored border | a root cause that turns up under several headings |
 | a dashed border | any other cause that's listed more than once |
 
+In the head, the cards and the key, a word of up to 30 characters stays whole, or breaks only after a
+hyphen in it, and its shape grows to hold it. Longer words, and scripts that are written without
+spaces, such as Chinese, Japanese or Thai, may be cut anywhere, with nothing to mark the cut.
+
 The exit code is 1 for a mistake in the notes, which is reported with its line, 2 for a wrong option,
 notes that can't be read or a refused `--out`, and 3 if the picture or the report can't be written.
 
@@ -221,6 +225,7 @@ The rules:
     and thinner than the one it explains.
   - Words stay inside their card, the head or the key, stand out from it, and have nothing over them.
     Those that run from the right are marked so on every line.
+  - A word of up to 30 characters is broken only after a hyphen.
   - The head touches only the spine, the key touches no part of the fish, and all is on the page.
   - Each card's words, number, votes and highlights match a plain model, and so do the key's words.
     That includes meetings with written numbers, and the order of the key's rows.

@@ -13,7 +13,7 @@ fn expect_a_sound_head(problem: Str, notes: Str) {
   svg = picture.draw(entries, 3)
   markup = group(svg, "head")
   (head, eye) = (path_figure(markup), circle_figure(markup))
-  expect unbroken(words_in(markup)) == unbroken(problem)
+  expect unbroken(rejoined(words_in(markup))) == unbroken(problem)
   viewer.expect_legible(markup)
   expect head.surrounds(eye)
   for line in text_figures(markup) { expect head.surrounds(line) and not touches(line, eye) }

@@ -8,8 +8,8 @@ import ./marks { Marks }
 import ./outline { Entry }
 import ./tracing { Findings }
 
-const column_width = 400
-const text_width = 320
+const text_width = 320  // A column is wider if a word needs that.
+const column_margins = 80
 const title_font = Font { size: 16, is_bold: true }
 const cause_font = Font { size: 14 }
 const detail_font = Font { size: 12 }
@@ -27,9 +27,9 @@ pub fn draw(entries: [Entry], all: [Cause], all_marks: [Marks], findings: Findin
   for column in columns(entries, all, all_marks, findings) {
     if column.rows.is_empty() { continue }
 
-    (html, height) = column.draw(F64(key.width))
+    (html, width, height) = column.draw(F64(key.width))
     key.html.add(html)
-    key.width += column_width
+    key.width += width
     key.height = max(key.height, height)
   }
 
@@ -103,15 +103,15 @@ fn listed(headings: [Int], entries: [Entry]) -> Text {
   headings.map(heading => direction.marked(entries[heading].text)).join(" · ")
 }
 
-// Returns its height too.
-fn Column.draw(self, left: F64) -> (Html, Int) {
+// Returns its width and its height too.
+fn Column.draw(self, left: F64) -> (Html, Int, Int) {
   sample = [(0.0, 0.0), (28.0, 0.0), (38.0, 20.0), (10.0, 20.0)]
   var html = @sample.draw_shape(sample.map(((x, y)) => Point { x: left + x, y })), bottom = 24
   html.add(@sample.draw_star(Point { x: left + 19.0, y: 10.0 }))
   html.add(canvas.text(title_font.line(@title), title_font, Point { x: left + 52.0, y: 10.0 }, ink))
 
   // Thousands of roots can drive the same long list of headings, so a detail is only wrapped once.
-  var details = Map<Text, Paragraph>()
+  var details = Map<Text, Paragraph>(), widest = text_width
   for row in @rows {
     top = bottom + 12
     badge_left = left + 20.0 - F64(row.marks.badge_width(row.cause.number)) / 2.0
@@ -125,8 +125,9 @@ fn Column.draw(self, left: F64) -> (Html, Int) {
       start = Point { x: left + 52.0, y: F64(bottom) + F64(words.height()) / 2.0 }
       html.add(canvas.paragraph(words, start, 0.0, color))
       bottom += words.height()
+      widest = max(widest, words.width())
     }
   }
 
-  (html, bottom)
+  (html, widest + column_margins, bottom)
 }

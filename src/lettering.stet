@@ -19,16 +19,40 @@ const ascii_widths = [
   556, 556, 333, 500, 278, 556, 500, 722, 500, 500, 500, 334, 260, 334, 584,
 ]
 
+const longest_whole_word = 30
+
+// These put no spaces between their words.
+const unspaced_scripts: List<unicode.Script> = [
+  :han,
+  :hiragana,
+  :katakana,
+  :bopomofo,
+  :yi,
+  :thai,
+  :lao,
+  :khmer,
+  :myanmar,
+  :tibetan,
+  :tai_le,
+  :new_tai_lue,
+  :tai_tham,
+  :tai_viet,
+  :javanese,
+  :balinese,
+]
+
 pub fn Font.line_height(self) -> Int { @size + 3 }
 
 pub fn Font.line(self, text: Str) -> Line { Line { text, width: @scaled(thousandths(text)) } }
 
-// Breaks at spaces, and inside a word only if it's wider than `max_width`. The lines are made as
-// even as they can be without adding one.
+// Breaks at spaces, and inside a word only if it's wider than `max_width`. If part of a word has to
+// stay whole, the paragraph grows to that part's width. The lines are made as even as they can be
+// without adding one.
 pub fn Font.wrap(self, text: Str, max_width: Int) -> Paragraph {
   chunks = unicode.words(direction.marked(text)).flat_map(word => @chunks_of(word, max_width))
-  fewest = @fill(chunks, max_width).size
-  var too_narrow = 0, enough = max_width
+  widest = @scaled(chunks.map(chunk => chunk.thousandths).max() else 0)
+  var too_narrow = 0, enough = max(max_width, widest)
+  fewest = @fill(chunks, enough).size
   while enough - too_narrow > 1 {
     middle = (too_narrow + enough) / 2
     if @fill(chunks, middle).size == fewest { enough = middle } else { too_narrow = middle }
@@ -49,11 +73,48 @@ fn Font.chunks_of(self, word: Str, max_width: Int) -> List<Chunk> {
   whole = Chunk { space: " ", text: word, thousandths: thousandths(word) }
   if @scaled(whole.thousandths) <= max_width { return [whole] }
 
-  var chunks = unicode.graphemes(word)
+  var chunks = parts_of(word)
+    .flat_map(part => if is_too_long(part) { unicode.graphemes(part).list() } else { [part] })
     .map(text => { Chunk { space: "", text, thousandths: thousandths(text) } })
 
   chunks[0].space = " "
   chunks
+}
+
+// Parts a word after its hyphens, and around each character of a script that has no spaces. A
+// hyphen at either end, such as a minus sign, stays with the word.
+fn parts_of(word: Str) -> List<Str> {
+  var parts = List<Str>(), start = 0, end = 0, previous: Str = ""
+  for next in unicode.graphemes(word) {
+    part = word[start..end]
+    follows_hyphen = previous is "-" | "\u{2010}"
+      and is_letter_or_digit(next)
+      and unicode.graphemes(part).any(is_letter_or_digit)
+    if part != "" and (follows_hyphen or is_unspaced(previous) or is_unspaced(next)) {
+      parts.push(part)
+      start = end
+    }
+
+    end += next.size
+    previous = next
+  }
+
+  parts + [word[start..]]
+}
+
+// Punctuation is counted apart, so that a comma or quotes don't get a word cut.
+fn is_too_long(part: Str) -> Bool {
+  seen = unicode.graphemes(part).filter(text => not text.chars.all(unicode.is_default_ignorable))
+  letters = seen.count(is_letter_or_digit)
+  max(letters, seen.size - letters) > longest_whole_word
+}
+
+fn is_letter_or_digit(grapheme: Str) -> Bool {
+  grapheme.chars.any(c => unicode.is_letter(c) or unicode.is_digit(c))
+}
+
+fn is_unspaced(grapheme: Str) -> Bool {
+  grapheme.chars.any(c => unspaced_scripts.has(unicode.script(c)))
 }
 
 fn Font.fill(self, chunks: [Chunk], max_width: Int) -> List<Text> {
