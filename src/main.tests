@@ -43,6 +43,11 @@ test "a mistake in a written number is reported with its line" with scenarios {
     ("  Old scanners\n  #1000000 Freeze", "line 4: a cause's number has to be from 1 to 999999"),
     ("\n  Old scanners\n    #5 [Ana]", "line 5: expected some words"),
     ("  #5 Leave\n  #5 Freeze", "line 4: this number is written on a different cause above"),
+    (
+      "  #12: Hiring freeze\nSystems\n  #12. Old scanners",
+      "line 5: this number is written on a different cause above",
+    ),
+    ("  #12:", "line 3: expected some words"),
     ("  #5 Leave\n  #6 Leave", "line 4: this cause has a different number written on it above"),
   )
   with_tool(() => {

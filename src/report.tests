@@ -304,3 +304,37 @@ test "so does a report with written numbers" (meeting: Meeting, seed: u16, top: 
     expect report_on(notes_from(mentions), top) == modeled_report(mentions, top).join("\n") + "\n"
   }
 }
+
+test "punctuation after a written number doesn't split its cause" {
+  notes = """
+    Late
+    Staff
+      #12: Hiring freeze [Ana]
+      - #2 – Rework
+      #7 -5 degrees
+      #12.5 hours
+      #12-14 are shut
+    Systems
+      Hiring freeze [Bo]
+      #12. Hiring freeze
+      #12) hiring freeze [Cy]
+      #2- Rework [Di]
+      #2 : Rework
+    """
+  expect report_on(notes, 1) == """
+    Late
+
+    Fix first
+    1. #12 Hiring freeze [3 backers; drives Staff · Systems]
+
+    Other roots
+    2. #2 Rework [1 backer; drives Staff · Systems]
+    3. #1 #12.5 hours [0 backers; drives Staff]
+    3. #3 #12-14 are shut [0 backers; drives Staff]
+    3. #7 -5 degrees [0 backers; drives Staff]
+
+    Best supported
+    #12 Hiring freeze [3 votes; a root]
+
+    """
+}
