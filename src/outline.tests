@@ -319,7 +319,15 @@ test read_cause {
   "#{"0".repeat(40)}7 b"    => (7, "b")
   "\u{200e}#1\u{200b}2 b"   => (12, "b")
   "#50 #3 window"           => (50, "#3 window")
-  "#5 - b"                  => (5, "- b")
+  "#5 - b"                  => (5, "b")
+  "#5: - b"                 => (5, "- b")
+  "#5 : : b"                => (5, ": b")
+  "#5\u{200b}: b"           => (5, "b")
+  "#5 \u{200b} -\u{200e} b" => (5, "b")
+  "#5 -5 degrees"           => (5, "-5 degrees")
+  "#5 * b"                  => (5, "* b")
+  "#5 -[Ana]"               => (5, "-")
+  "#5:[Ana]"                => (none, "#5:")
   "#5 // b"                 => (5, "// b")
   "- - #5 b"                => (none, "- #5 b")
   "#1st floor"              => (none, "#1st floor")
@@ -329,12 +337,16 @@ test read_cause {
   "#5\u{200b}b"             => (none, "#5\u{200b}b")
 }
 
-test "a short first word is a number exactly when it's # and the digits 0 to 9" {
-  numbers = words_from(["1", "9"], 3).map(digits => "#{digits}")
+test "a short first word is a number exactly when it's #, the digits 0 to 9 and at most one sign" {
+  var numbers = Map<Text, Int?>()
+  for digits in words_from(["1", "9"], 3) {
+    for sign in ["", ".", "-"] { numbers["#{digits}{sign}"] = digits.to_int() }
+  }
+
   for word in words_from(["#", "＃", "1", "9", "٣", "５", "a", ".", ",", "+", "-", "_"], 4) {
     (number, words) = read_cause("- {word} b")
-    if numbers.has(word) {
-      expect number == word[1..].to_int() and words == "b"
+    if numbers.get(word) is some(written) {
+      expect number == written and words == "b"
     } else {
       expect number is none and words == "{word} b"
     }
@@ -345,8 +357,47 @@ test "a number follows any list mark" (mark: ListMark, gap: Indent, number: Numb
   expect read_cause("{mark.text()}{gap.text}#{number}{gap.text}b [Ana]") == (number, "b")
 }
 
+const number_signs = ":.)-\u{2010}\u{2011}\u{2012}\u{2013}\u{2014}"
+
+type NumberSign = Int where 0 <= it < 9
+
+data AfterNumber { gap: Indent?, sign: NumberSign }
+
+fn AfterNumber.text(self) -> Text { "{@gap?.text else ""}{number_signs.char_list()[@sign]}" }
+
+test "notes mean the same with any sign after their numbers" (
+  meeting: Meeting,
+  seed: u16,
+  signs: [AfterNumber?; 5],
+) {
+  plain = samples.numbered(short_meeting(meeting), seed)
+  var signed = copy plain
+  for at, edit mention in signed {
+    number = mention.number.take() else continue
+    mention.text = "#{number}{signs[at % 5]?.text() else ""} {mention.text}"
+  }
+
+  expect parse(notes_from(signed)) == parse(notes_from(plain))
+}
+
+test "a number and its sign are refused with no words" (mark: ListMark?, after: AfterNumber) {
+  rest = each("", " ", " [Ana]", " .")
+  expect refusal("Late\nA\n {mark?.text() else ""} #12{after.text()}{rest}") == (3, :no_text)
+}
+
+test "no other punctuation is dropped with a number, nor any that touches the words" {
+  for c in "{number_signs};,!?/(*+=_…：―−a".chars {
+    expect read_cause("#12{c}b") == (none, "#12{c}b")
+    expect read_cause("#12 {c}b") == (12, "{c}b")
+    if number_signs.contains("{c}") { continue }
+
+    expect read_cause("#12{c} b") == (none, "#12{c} b")
+    expect read_cause("#12 {c} b") == (12, "{c} b")
+  }
+}
+
 test "the problem and a heading keep what would be a cause's number, or a mistake" {
-  line = each("#1", "#0", "#1000000") + each("", " Staff")
+  line = each("#1", "#0", "#1000000") + each("", ":", " -") + each("", " Staff")
   entries = parse("{line}\n- {line}\nStaff")
   expect entries.map(entry => entry.text) == [line, line, "Staff"]
   expect entries.all(entry => entry.number is none)
