@@ -49,7 +49,8 @@
 - A number that's written on any line of a cause is its number in every place. The other causes take
   the lowest numbers that are left, in the order that they're first written. Headings have no numbers.
 - A bracket isn't white space, so `#5[Ana]` is a cause with the words "#5", while `#5 [Ana]` is
-  refused. A list mark after a written number stays in the words.
+  refused. Likewise `#5:[Ana]` has the words "#5:". A list mark after a written number stays in the
+  words, unless it's the number's own hyphen or dash.
 - Causes with the same votes are in order of number, in the key and in the report.
 - Ribs keep their order, starting at the head, and the first is above the spine. On any bone, the
   first cause is nearest its base.

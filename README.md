@@ -67,15 +67,19 @@ in every one that the minutes cite.
 
 - A written number is `#`, the digits 0 to 9, and then white space. Leading zeros are dropped, and
   gaps are fine. It isn't part of the cause's words, and one of the cause's lines is enough.
+- One `:`, `.`, `)`, hyphen, or dash from U+2010 to U+2014 may follow it, with or without white space
+  before. It's dropped with the number if white space or the line's end comes next. So `#12: Rework`
+  and `#12 - Rework` are cause 12, "Rework", and `#12 -5 degrees` is cause 12, "-5 degrees".
 - Whatever is ordered or named by number, such as tied roots or a circle, goes by these numbers. Bones
   keep the order in which they're written.
 - It's a mistake to write a number outside 1 to 999999, a number with no words after it, one number
   on two causes, or two different numbers on a cause's lines.
-- Any other `#` stays in the words, as in "#1st floor", "# 5", "Desk #4", or a second number after
-  the first. So does one on the problem or a heading.
+- Any other `#` stays in the words, as in "#1st floor", "#12.5 hours", "#12-14 are shut", "# 5",
+  "Desk #4", or a second number after the first. So does one on the problem or a heading.
 
 **A cause whose words start like a number needs a number written before them,** on each of its lines.
 `#3 window is shut` is cause 3, "window is shut", so write `#50 #3 window is shut` to keep the "#3".
+To number words that start with a dash of their own, give the number a colon, as in `#50: — Rework`.
 
 ## Reading the picture
 

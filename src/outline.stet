@@ -41,8 +41,11 @@ data Line {
   text: Text,
   key: Text,
   voters: List<Text>,
-  starts_like_number: Bool,  // Only a cause has a number, so its words depend on its depth.
+  prefix: NumberPrefix?,  // Only a cause has a number, so its words depend on its depth.
 }
+
+// A start such as "#12" or "#12:", which is one word, or "#12 -", which is two.
+data NumberPrefix { digits: Text, word_count: Int }
 
 // What a line says, once its depth is known.
 data Wording { text: Text, key: Text, number: Number? = none }
@@ -363,24 +366,32 @@ fn parse_line(source: Str) -> Line? {
   voters = if bracketed is some(list) { parse_voters(list) } else { [] }
 
   // The brackets are included, since one can't stand in for the white space after a number.
-  starts_like_number = is_like_number(unicode.words(content)[Int(has_mark)])
-  Line { indent, text, key, voters, starts_like_number }
+  prefix = number_prefix(unicode.words(content)[Int(has_mark)..])
+  Line { indent, text, key, voters, prefix }
 }
 
-fn is_like_number(word: Str) -> Bool {
-  word.strip_prefix("#") is some(digits) and digits != "" and digits.bytes.all(c => c.is_digit())
+fn number_prefix(words: [Str]) -> NumberPrefix? {
+  (digits, sign) = unicode.split_prefix_where(try words[0].strip_prefix("#"), c => c is '0'..='9')
+  if digits == "" or (sign != "" and not is_number_sign(sign)) { return none }
+
+  has_sign_apart = sign == "" and words.get(1) is some(next) and is_number_sign(next)
+  NumberPrefix { digits, word_count: 1 + Int(has_sign_apart) }
+}
+
+fn is_number_sign(word: Str) -> Bool {
+  word.char_list() is [':' | '.' | ')' | '-' | '\u{2010}'..='\u{2014}']
 }
 
 // Takes a cause's number off its words. The problem and a heading keep all of theirs.
 fn Line.wording_at(self, depth: Int) -> Wording {
   claim if succeeds and depth < 2 { result == Wording { text: @text, key: @key } }
 
-  if depth < 2 or not @starts_like_number { return Wording { text: @text, key: @key } }
+  if depth < 2 { return Wording { text: @text, key: @key } }
 
-  (first, rest) = @text.cut(' ')
-  written = visible(first)[1..].to_int() else fail Mistake.bad_number
+  prefix = @prefix else return Wording { text: @text, key: @key }
+  written = prefix.digits.to_int() else fail Mistake.bad_number
   number = Number.of(written) else fail Mistake.bad_number
-  text = rest else fail Mistake.no_text
+  text = unicode.words(@text)[prefix.word_count..].join(" ")
   key = key_of(text)
   if key.is_empty() { fail Mistake.no_text }
 
