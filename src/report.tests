@@ -338,3 +338,31 @@ test "punctuation after a written number doesn't split its cause" {
 
     """
 }
+
+test "spacing around punctuation doesn't split a heading, a cause or a voter" {
+  notes = """
+    Late
+    IT / post
+      Scan / print fails [J.R. Okoro, J. R. Okoro]
+      Back log [Jo Ann, Joann]
+    Staff
+      Scan/print fails [J.R.Okoro]
+    IT/post
+      Backlog
+    """
+  expect report_on(notes, 3) == """
+    Late
+
+    Fix first
+    1. #2 Back log [2 backers; drives IT / post]
+    2. #1 Scan / print fails [1 backer; drives IT / post · Staff]
+
+    Other roots
+    3. #3 Backlog [0 backers; drives IT / post]
+
+    Best supported
+    #2 Back log [2 votes; a root]
+    #1 Scan / print fails [1 vote; a root]
+
+    """
+}
