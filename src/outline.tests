@@ -244,6 +244,56 @@ test "other punctuation tells two wordings apart, and so does a full stop before
   expect parse("Late\nA\n {wordings.join("\n ")}")[2..].map(entry => entry.text) == wordings
 }
 
+table Symbol   | text: Str         | is_letter_or_digit: Bool {
+  letter       | "a"               | true
+  accented     | "é"               | true
+  two_accents  | "q\u{301}\u{323}" | true
+  hindi        | "की"              | true
+  thai         | "กิ"               | true
+  chinese      | "签"              | true
+  digit        | "7"               | true
+  arabic_digit | "٣"               | true
+  numeral      | "Ⅳ"               | true
+  stop         | "."               | false
+  slash        | "/"               | false
+  dash         | "–"               | false
+  apostrophe   | "ʼ"               | false
+  bracket      | "("               | false
+  plus         | "+"               | false
+  crossed_out  | "=\u{338}"        | false
+  emoji        | "⚠\u{fe0f}"       | false
+}
+
+// The first letter keeps it from being a list mark or a tally.
+fn spaced(symbols: [(Indent?, Symbol)]) -> Text {
+  "Q" + symbols.map(((gap, symbol)) => "{gap?.text else ""}{symbol.text}").join("")
+}
+
+test "a gap tells headings, causes and voters apart only between two letters or digits" (
+  symbols: List<(Indent?, Symbol)>,
+) {
+  for at, (gap, symbol) in symbols {
+    var changed = copy symbols
+    changed[at].0 = if gap is none { Indent.one } else { none }
+    (first, second) = (spaced(symbols), spaced(changed))
+    counts = symbol.is_letter_or_digit and (at == 0 or symbols[at - 1].1.is_letter_or_digit)
+    expect parse("Late\n{first}\n{second}").size == 2 + Int(counts)
+
+    [_, _, a, _, b] = parse("Late\nA\n {first} [{first}]\nB\n {second} [{second}]") else {
+      panic("there are five lines")
+    }
+
+    expect (a.key != b.key) == counts and (a.voters != b.voters) == counts
+    expect a.text == unicode.words(first).join(" ") and b.text == unicode.words(second).join(" ")
+  }
+}
+
+test "spacing still matters in a separator or a tally" {
+  expect parse("Late\nA\n b [R&D, R &D, J. & K., L. and M.]")[2].voters.size == 6
+  expect parse("Late\nA\n b [Ana×2, Ana.x2]")[2].voters.size == 2
+  expect refusal("Late\nA\n b [{each("Ana ×2", "Ana. x2")}]") == (3, :numeric_voter)
+}
+
 test "full stops alone are neither words nor a name" (stops: Stops) {
   expect refusal(".{stops.text}") == (1, :no_text)
   expect refusal("Late\n- .{stops.text}") == (2, :no_text)
