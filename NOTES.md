@@ -14,8 +14,8 @@
    alternate between slanted and level.
 3. A cause has one reference number wherever it's listed, with or without its full stop, and no
    other cause has that number.
-4. Each person's vote for a cause counts once, however many places it's written in, and whichever
-   separators list them.
+4. Each person's vote for a cause counts once, however many places it's written in, whatever the
+   spacing around punctuation, and whichever separators list them.
 5. The best-supported causes are highlighted, and so is every cause that ties at the cutoff.
 6. A root cause is marked as shared exactly when it's listed under two or more headings. With
    `--trace`, it's exactly when nothing drives it and it drives two or more headings.
@@ -27,14 +27,15 @@
 11. A written number stays with its cause, however other lines are added, removed or moved.
 12. Writing a number changes no cause's votes or gold, and no root's backers, headings or rank.
 13. Notes with no written number give the same bytes as they did before numbers could be written,
-    except as rules 14 and 15 require.
+    except as rules 4, 14 and 15 require.
 14. `--out` never replaces notes that have a cause, however the input arrived.
 15. A word of up to 30 characters, in a script that uses spaces, is broken only after a hyphen.
 
 ## Other rules
-- Two causes, headings or voters are the same if they differ only in case, spacing, invisible
-  characters, the style of an apostrophe, how an accent was typed, or the punctuation that README.md
-  lists. Each card keeps its own spelling, and the key uses the first.
+- Two causes, headings or voters are the same if they differ only in case, invisible characters, the
+  style of an apostrophe, how an accent was typed, or the punctuation and spacing that README.md
+  lists. Numerals such as `½` and `Ⅳ` count as digits there.
+- Each card keeps its own spelling, and the key uses the first.
 - Turkish capitals get no special matching, so `IŞIK` and `Işık` are two causes, or two voters.
 - Full stops alone are refused, as a line with no words or as a missing name.
 - Invisible characters never change what a line means, even in its indentation, beside its mark,

@@ -38,6 +38,11 @@ queue" are kept whole. Words that look like a mark are taken for one, so write `
 with any spaces among or before them. `“`, `”` and `„` match `"`, and the hyphens and dashes from
 U+2010 to U+2014 match `-`. Other punctuation, such as `?`, `…` or `。`, tells two wordings apart.
 
+**Spacing.** In those comparisons, a gap counts only between two letters or digits, whatever its size.
+An accent or a vowel sign belongs to its letter. So "Scan / print" matches "Scan/print", and "J. R.
+Okoro" matches "J.R. Okoro", but "Jo Ann" and "Joann" are two people. Spacing does matter in reading
+list marks, numbers, separators and tallies.
+
 **Voters.** Commas and semicolons part them, and so does "and" in any case, or "&", as a word of its
 own. So `[Ana, Bo and Cy]` and `[Ana, Bo, and Cy]` are three people, "Sandy" and "R&D desk" are one
 each, and `[Ana and]` is refused. Another language's "and" is part of a name, so `[Ana y Bo]` is one
@@ -220,8 +225,8 @@ The rules:
 
 - Reading a single line, which includes dropping its list mark, reading its number, parting its
   voters, deciding when two lines name the same cause or person, and which notes are accepted or
-  refused. Generated notes mean the same with any list marks, final full stops, quotes, dashes and
-  separators.
+  refused. Generated notes mean the same with any list marks, final full stops, quotes, dashes,
+  separators, signs after their numbers and gaps around punctuation.
 - That writing numbers changes no cause's votes or gold, and no root's backers, headings or rank.
 - Wrapping words, sizing cards, slanting the layout and writing the SVG. Tests read pictures of
   short and long meetings back, and measure them:

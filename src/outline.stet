@@ -423,18 +423,19 @@ fn parse_voters(bracketed: Str) -> List<Text> {
 
   var voters = List<Text>()
   for index, written in unicode.split_where(list, is_separator) {
-    key = key_of(written)
-    if key.is_empty() { fail Mistake.empty_voter }
+    // Unlike a key, this has all of the gaps that set off an "and" or a count.
+    spelling = unicode.name_key(plain_spelling(written))
+    if spelling.is_empty() { fail Mistake.empty_voter }
 
     // In "Ana, Bo, and Cy", the "and" adds nothing to the comma before it.
-    words = unicode.words(key)
+    words = unicode.words(spelling)
     has_extra_and = index > 0 and is_and(words[0])
     for name_words in words[Int(has_extra_and)..].split_where(is_and) {
       name = name_words.join(" ")
       voter = without_final_stops(name)
       if voter.is_empty() { fail Mistake.stray_and }
       if is_tally(voter) { fail Mistake.numeric_voter }
-      voters.push(voter)
+      voters.push(key_of(voter))
     }
   }
 
@@ -444,7 +445,7 @@ fn parse_voters(bracketed: Str) -> List<Text> {
 // The commas and semicolons of Latin, Arabic and East Asian keyboards.
 fn is_separator(c: Char) -> Bool { c is ',' | ';' | '،' | '؛' | '，' | '；' | '、' }
 
-// The word comes from a key, so it's in lower case.
+// The word is already in lower case.
 fn is_and(word: Str) -> Bool { word is "and" | "&" }
 
 // A name has a letter before any digit, as "Desk 4" has, and "4 votes" and "||||" haven't. Nor does
@@ -459,10 +460,34 @@ fn is_tally(voter: Str) -> Bool {
 
 fn is_any_digit(c: Char) -> Bool { unicode.category(c) is :decimal_number | :other_number }
 
-fn key_of(text: Str) -> Text {
+fn key_of(text: Str) -> Text { unicode.name_key(without_spare_gaps(plain_spelling(text))) }
+
+fn plain_spelling(text: Str) -> Text {
   var plain = ""
   for c in visible(text).chars { plain.push_char(plain_form(c)) }
-  unicode.name_key(without_final_stops(unicode.words(plain).join(" ")))
+  without_final_stops(unicode.words(plain).join(" "))
+}
+
+// A gap counts only between two letters or digits. An accent goes with the character that it's on.
+fn without_spare_gaps(text: Str) -> Text {
+  var closed = "", follows_letter = false
+  for word in unicode.words(text) {
+    for at, c in word.char_list() {
+      if at == 0 and follows_letter and is_letter_or_digit(c) { closed.push(' ') }
+      if not is_accent_or_vowel_sign(c) { follows_letter = is_letter_or_digit(c) }
+      closed.push_char(c)
+    }
+  }
+
+  closed
+}
+
+fn is_letter_or_digit(c: Char) -> Bool {
+  unicode.is_letter(c) or is_any_digit(c) or unicode.category(c) is :letter_number
+}
+
+fn is_accent_or_vowel_sign(c: Char) -> Bool {
+  unicode.category(c) is :nonspacing_mark | :spacing_mark | :enclosing_mark
 }
 
 // Keyboards and word processors differ in their apostrophes, quotes and dashes, which would
