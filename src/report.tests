@@ -366,3 +366,28 @@ test "spacing around punctuation doesn't split a heading, a cause or a voter" {
 
     """
 }
+
+test "half-width, small and vertical commas part voters" {
+  notes = """
+    Late
+    Staff
+      Hiring freeze [Ana､Bo､Cy]
+      Old scanners [Di, Ed]
+      Rework [Ana﹐Bo﹑Cy﹔Di︐Ed︑Flo︔Gus，Ana]
+    """
+  expect report_on(notes, 2) == """
+    Late
+
+    Fix first
+    1. #3 Rework [7 backers; drives Staff]
+    2. #1 Hiring freeze [3 backers; drives Staff]
+
+    Other roots
+    3. #2 Old scanners [2 backers; drives Staff]
+
+    Best supported
+    #3 Rework [7 votes; a root]
+    #1 Hiring freeze [3 votes; a root]
+
+    """
+}
