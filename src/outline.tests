@@ -322,6 +322,18 @@ test "a list has just the people in it, whichever separators part them" (
     == ["{first.text}"] + others.map(((_, _, name)) => "{name.text}")
 }
 
+// Unicode's own tables say which characters are forms of another.
+test "a sign parts voters exactly when it's a form of a comma or a semicolon" {
+  for code in 0..=0x10ffff {
+    c = Char.of(u32(code)) else continue
+    if not unicode.is_punctuation_or_symbol(c) or c is '[' | ']' { continue }
+
+    // The Greek question mark only looks like a semicolon.
+    is_form = unicode.nfkc("{c}") is "," | ";" | "、" | "،" | "؛" and c != '\u{37e}'
+    expect (c, parse("Late\nA\n b [Ana{c}Bo]")[2].voters.size) == (c, 1 + Int(is_form))
+  }
+}
+
 test "a list is refused unless each separator has a name on both sides" {
   sound = words_from([", Ana ", "and Ana ", ", and Ana "], 3).map(rest => "Ana {rest}") + ["Ana "]
   for list in words_from(["Ana ", ", ", "and "], 7) {
