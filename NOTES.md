@@ -78,8 +78,7 @@
   change sides.
 - With `--trace`, the key's "Fix first" column is left out if there's no such root. The other columns
   keep their titles, and a dashed cause still lists the headings that it's written under.
-- Voters are parted by commas or semicolons, including the Arabic and East Asian ones, and by "and"
-  or "&". A separator needs a name on both sides, so `[and Ana]`, `[Ana and, Bo]` and `[Ana and...]`
+- A separator of voters needs a name on both sides, so `[and Ana]`, `[Ana and, Bo]` and `[Ana and...]`
   are refused. A comma or a semicolon with an "and" after it is one separator.
 - A voter's name has a letter before any digit, and its last word isn't `x`, `X` or `×` and then
   digits. Anything else is refused as a tally. Here the digits of any script count.

@@ -46,7 +46,8 @@ list marks, numbers, separators and tallies.
 **Voters.** Commas and semicolons part them, and so does "and" in any case, or "&", as a word of its
 own. So `[Ana, Bo and Cy]` and `[Ana, Bo, and Cy]` are three people, "Sandy" and "R&D desk" are one
 each, and `[Ana and]` is refused. Another language's "and" is part of a name, so `[Ana y Bo]` is one
-person, while `[Visas and Passports desk]` is two.
+person, while `[Visas and Passports desk]` is two. The Arabic comma and semicolon and the ideographic
+comma `、` part voters too, as does every half-width, full-width, small or vertical form of these signs.
 
 **Tallies** are refused, since nobody could tell whether two of them count the same person. That's
 a voter with no letter before its first digit, as in `[5 votes]`, or whose last word is `x`, `X` or

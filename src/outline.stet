@@ -442,8 +442,16 @@ fn parse_voters(bracketed: Str) -> List<Text> {
   voters
 }
 
-// The commas and semicolons of Latin, Arabic and East Asian keyboards.
-fn is_separator(c: Char) -> Bool { c is ',' | ';' | '،' | '؛' | '，' | '；' | '、' }
+// The commas and semicolons of Latin, Arabic and East Asian keyboards, in all of their forms.
+fn is_separator(c: Char) -> Bool {
+  match c {
+    ',' | ';' | '،' | '؛' | '、' => true
+    '\u{ff0c}' | '\u{ff1b}' | '\u{ff64}' => true  // Full-width and half-width.
+    '\u{fe50}' | '\u{fe51}' | '\u{fe54}' => true  // Small.
+    '\u{fe10}' | '\u{fe11}' | '\u{fe14}' => true  // Vertical.
+    else => false
+  }
+}
 
 // The word is already in lower case.
 fn is_and(word: Str) -> Bool { word is "and" | "&" }
