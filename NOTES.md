@@ -1,11 +1,7 @@
 # Notes
 
 ## Open questions
-- The ticket on written numbers has the other causes "numbered among themselves from 1". Beside a
-  written `#2`, that would give two causes the number 2, against rule 3. So they skip the numbers
-  that are written, and run 1, 3, 4. Is that what's wanted, or should such notes be refused?
-- It doesn't say what happens if one number is written on two causes, or two numbers on one. Rules 3
-  and 11 can't both hold then, so the notes are refused, at the first line that disagrees.
+None.
 
 ## Rules that must always hold
 1. A cause touches only the bone it explains and its own smaller bones. Nothing else crosses or
@@ -27,7 +23,7 @@
 11. A written number stays with its cause, however other lines are added, removed or moved.
 12. Writing a number changes no cause's votes or gold, and no root's backers, headings or rank.
 13. Notes with no written number give the same bytes as they did before numbers could be written,
-    except as rules 4, 14 and 15 require.
+    except as rules 4, 14 and 15 require, and where wordings differ only in their spacing.
 14. `--out` never replaces notes that have a cause, however the input arrived.
 15. A word of up to 30 characters, in a script that uses spaces, is broken only after a hyphen.
 
@@ -49,6 +45,7 @@
   diamond. In tracing it's a circle, which is a root if no other cause drives it.
 - A number that's written on any line of a cause is its number in every place. The other causes take
   the lowest numbers that are left, in the order that they're first written. Headings have no numbers.
+- One number on two causes, or two numbers on one, is refused at the later line.
 - A bracket isn't white space, so `#5[Ana]` is a cause with the words "#5", while `#5 [Ana]` is
   refused. Likewise `#5:[Ana]` has the words "#5:". A list mark after a written number stays in the
   words, unless it's the number's own hyphen or dash.
