@@ -44,8 +44,8 @@ data Line {
   prefix: NumberPrefix?,  // Only a cause has a number, so its words depend on its depth.
 }
 
-// A start such as "#12" or "#12:", which is one word, or "#12 -", which is two.
-data NumberPrefix { digits: Text, word_count: Int }
+// A start such as "#12" or "#12:", or with its sign apart, "#12 -".
+data NumberPrefix { digits: Text, has_sign_apart: Bool }
 
 // What a line says, once its depth is known.
 data Wording { text: Text, key: Text, number: Number? = none }
@@ -375,7 +375,7 @@ fn number_prefix(words: [Str]) -> NumberPrefix? {
   if digits == "" or (sign != "" and not is_number_sign(sign)) { return none }
 
   has_sign_apart = sign == "" and words.get(1) is some(next) and is_number_sign(next)
-  NumberPrefix { digits, word_count: 1 + Int(has_sign_apart) }
+  NumberPrefix { digits, has_sign_apart }
 }
 
 fn is_number_sign(word: Str) -> Bool {
@@ -391,7 +391,8 @@ fn Line.wording_at(self, depth: Int) -> Wording {
   prefix = @prefix else return Wording { text: @text, key: @key }
   written = prefix.digits.to_int() else fail Mistake.bad_number
   number = Number.of(written) else fail Mistake.bad_number
-  text = unicode.words(@text)[prefix.word_count..].join(" ")
+  rest = @text.cut(' ').1 else fail Mistake.no_text
+  text = if prefix.has_sign_apart { rest.cut(' ').1 else fail Mistake.no_text } else { rest }
   key = key_of(text)
   if key.is_empty() { fail Mistake.no_text }
 
