@@ -23,7 +23,7 @@ None.
 11. A written number stays with its cause, however other lines are added, removed or moved.
 12. Writing a number changes no cause's votes or gold, and no root's backers, headings or rank.
 13. Notes with no written number give the same bytes as they did before numbers could be written,
-    except as rules 4, 14 and 15 require, and where wordings differ only in their spacing.
+    except as rules 4, 14 and 15 require, or where wordings differ only in their spacing.
 14. `--out` never replaces notes that have a cause, however the input arrived.
 15. A word of up to 30 characters, in a script that uses spaces, is broken only after a hyphen.
 
@@ -86,4 +86,4 @@ None.
 - Lines end with LF or CR LF. Any other line break, or a control character other than a tab, is
   refused, even in a comment. White space at the end of a line is ignored, whatever its kind.
 - Nothing is written if the notes have a mistake. `--out` is checked first, so a refused file exits
-  with 2 even then.
+  with 2 even then. The check follows links, so it also refuses `--out /dev/stdout >> notes.txt`.
