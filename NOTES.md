@@ -9,81 +9,75 @@ None.
 2. Every cause that we recorded is in the picture, joined to the bone it explains, and the bones
    alternate between slanted and level.
 3. A cause has one reference number wherever it's listed, with or without its full stop, and no
-   other cause has that number.
-4. Each person's vote for a cause counts once, however many places it's written in, whatever the
-   spacing around punctuation, and whichever separators list them.
+   other cause has that number. A written number stays with its cause, however other lines are
+   added, removed or moved.
+4. A person counts once among a cause's votes, however many places the vote is written in, whatever
+   the spacing around punctuation, and whichever separators list them. They count once among a
+   root's backers, however many routes lead to their votes.
 5. The best-supported causes are highlighted, and so is every cause that ties at the cutoff.
 6. A root cause is marked as shared exactly when it's listed under two or more headings. With
    `--trace`, it's exactly when nothing drives it and it drives two or more headings.
 7. Swapping one list mark for another never changes the picture.
 8. No cause is lost in tracing. Each is a root, is part of one, or is driven by one.
-9. A person counts once among a root's backers, however many routes lead to their votes.
-10. Writing a recurring cause's own causes out again in its other places changes no root's backers,
-    headings or rank.
-11. A written number stays with its cause, however other lines are added, removed or moved.
-12. Writing a number changes no cause's votes or gold, and no root's backers, headings or rank.
-13. Notes with no written number give the same bytes as they did before numbers could be written,
-    except as rules 4, 14 and 15 require, or where wordings differ only in their spacing.
-14. `--out` never replaces notes that have a cause, however the input arrived.
-15. A word of up to 30 characters, in a script that uses spaces, is broken only after a hyphen.
+9. No root's backers, headings or rank change when a number is written, or when a recurring cause's
+   own causes are written out again in its other places. Nor does a number change any votes or gold.
+10. `--out` never replaces notes that have a cause, however the input arrived.
+11. A word of up to 30 characters, in a script that uses spaces, is broken only after a hyphen.
 
 ## Other rules
-- Two causes, headings or voters are the same if they differ only in case, invisible characters, the
-  style of an apostrophe, how an accent was typed, or the punctuation and spacing that README.md
-  lists. Numerals such as `½` and `Ⅳ` count as digits there.
-- Each card keeps its own spelling, and the key uses the first.
-- Turkish capitals get no special matching, so `IŞIK` and `Işık` are two causes, or two voters.
-- Full stops alone are refused, as a line with no words or as a missing name.
+These are the ones that neither SPEC.md nor README.md gives.
+
+### Reading the notes
+- Lines end with LF or CR LF. Any other line break, or a control character other than a tab, is
+  refused, even in a comment. White space at the end of a line is ignored, whatever its kind.
+- A line's indentation has to extend that of the line above, or equal that of a line it follows on
+  from, so tabs and spaces aren't interchangeable.
 - Invisible characters never change what a line means, even in its indentation, beside its mark,
   or inside its number.
-- A line that's repeated under the same parent adds to the same bone, and isn't a second place.
-- A root cause has no deeper cause in any place where it's listed. Without `--trace`, it turns up
-  under a heading only if it's written there, and not just because a cause that it explains elsewhere
-  is.
-- Shared roots take six colors in turn, in order of number, so a seventh repeats the first.
-- A cause may be listed under itself, as in a vicious circle. It then recurs, and never gets a
-  diamond. In tracing it's a circle, which is a root if no other cause drives it.
-- A number that's written on any line of a cause is its number in every place. The other causes take
-  the lowest numbers that are left, in the order that they're first written. Headings have no numbers.
-- One number on two causes, or two numbers on one, is refused at the later line.
-- A bracket isn't white space, so `#5[Ana]` is a cause with the words "#5", while `#5 [Ana]` is
-  refused. Likewise `#5:[Ana]` has the words "#5:". A list mark after a written number stays in the
-  words, unless it's the number's own hyphen or dash.
-- Causes with the same votes are in order of number, in the key and in the report.
+- Two causes, headings or voters are also the same if they differ only in case, the style of an
+  apostrophe, or how an accent was typed. Turkish capitals get no special matching, so `IŞIK` and
+  `Işık` differ. Numerals such as `½` and `Ⅳ` count as digits beside a gap, and the digits of any
+  script count in a tally.
+- A list mark alone or full stops alone are refused, as a line with no words or as a missing name.
+  So `2019.` or `a)` can't be a cause without a mark before it.
+- Square brackets are only for voters, and aren't white space. So `#5[Ana]` is a cause with the words
+  "#5", and `#5:[Ana]` has the words "#5:", while `#5 [Ana]` is refused.
+- A list mark after a written number stays in the words, unless it's the number's own hyphen or dash.
+- A clash of written numbers is reported at the later line.
+- A separator of voters needs a name on both sides, so `[and Ana]`, `[Ana and, Bo]` and `[Ana and...]`
+  are refused.
+- A vote counts only for the cause that it's beside, and not for what that cause explains. Votes on
+  the problem or a heading are refused. A person may vote for any number of causes.
+- A line that's repeated under the same parent isn't a second place.
+- A cause may be listed under itself. It then recurs, never gets a diamond, and is a circle in tracing.
+
+### The picture
 - Ribs keep their order, starting at the head, and the first is above the spine. On any bone, the
   first cause is nearest its base.
 - A deeper bone is smaller in its thickness. Its length is whatever its own causes need.
+- Each card keeps its own spelling, and shows its cause's whole count of votes. The key uses the
+  first spelling.
+- Without `--trace`, a root turns up under a heading only if it's written there, and not just because
+  a cause that it explains elsewhere is.
+- Shared roots take six colors in turn, in order of number, so a seventh repeats the first.
 - A word that fits its shape's usual width isn't broken, even at a hyphen. A wider one may break after
   `-` or U+2010, but not after a dash, a non-breaking hyphen, or a hyphen at its start or its end.
 - A word's 30 characters are those that a reader sees, with its letters and digits counted apart
   from its punctuation. They start again after a hyphen, or a character of a script without spaces.
 - Words run from the right if their first letter is in Arabic, Hebrew or a script like them.
-- A vote is a person's name beside a cause. There's no list of those present.
-- A vote counts only for the cause that it's beside, and not for what that cause explains, though it
-  makes the voter a backer of each root behind that cause. Votes on the problem or a heading are
-  refused. A person may vote for any number of causes.
-- Every place of a recurring cause shows its whole count of votes.
-- A cause with no votes is never highlighted for support, even if fewer have votes than `--top` asks.
-- `--top 0` highlights nothing for its votes, and picks no root to fix first.
-- The report leaves out an empty section, with the blank line before it. Its words are as first
-  written, with no marks added for their direction. Headings are in the order first written, a
-  circle's causes in order of number, and "Best supported" in the key's order.
-- The report's counts are plain digits, as in `1200 backers`, while the key's have commas.
-- In the key's "Fix first" column, each cause of a circle has a row, and the last has the rank and
-  the backers.
 - With `--trace`, a card grows to hold its star or its diamond, so bones may move, and a rib may
   change sides.
-- With `--trace`, the key's "Fix first" column is left out if there's no such root. The other columns
-  keep their titles, and a dashed cause still lists the headings that it's written under.
-- A separator of voters needs a name on both sides, so `[and Ana]`, `[Ana and, Bo]` and `[Ana and...]`
-  are refused. A comma or a semicolon with an "and" after it is one separator.
-- A voter's name has a letter before any digit, and its last word isn't `x`, `X` or `×` and then
-  digits. Anything else is refused as a tally. Here the digits of any script count.
-- Square brackets are only for voters.
-- A list mark with no words is refused, so `2019.` or `a)` can't be a cause without a mark before it.
-- A line's indentation has to extend that of the line above, or equal that of a line it follows on
-  from, so tabs and spaces aren't interchangeable.
-- Lines end with LF or CR LF. Any other line break, or a control character other than a tab, is
-  refused, even in a comment. White space at the end of a line is ignored, whatever its kind.
-- Nothing is written if the notes have a mistake. `--out` is checked first, so a refused file exits
-  with 2 even then. The check follows links, so it also refuses `--out /dev/stdout >> notes.txt`.
+
+### The key and the report
+- An empty column of the key is left out. So is an empty section of the report, with the blank line
+  before it.
+- Causes go in order of most votes, and then of number. Headings are in the order first written, and
+  a circle's causes in order of number.
+- In the key's "Fix first" column, each cause of a circle has a row, and the last has the rank and
+  the backers. Even with `--trace`, a dashed cause lists the headings that it's written under.
+- The report's words are as first written, with no marks added for their direction. Its counts are
+  plain digits, as in `1200 backers`, while the key's have commas.
+
+### Saving
+- `--out` is checked first, so a refused file exits with 2 even if the notes have a mistake. The
+  check follows links, so it also refuses `--out /dev/stdout >> notes.txt`.
