@@ -16,6 +16,59 @@ test "notes come from a file or from standard input" with scenarios {
   })
 }
 
+const plain_picture: [u8] = embed "golden/plain.svg"
+const traced_picture: [u8] = embed "golden/traced.svg"
+
+// The other tests measure a picture, so only these two notice a size or a color that changes.
+test "a picture with long words has exactly these bytes" with scenarios {
+  input = """
+    Delays at the Consulate-General
+    Staff
+      Rework [Ana]
+        Telecommunications outage
+          Non-machine-readable passports [Ana, Bo]
+            Old forms
+    Systems
+      Rework
+      Old forms
+    """
+  with_tool(() => {
+    expect run_command("--top 1", input: input)
+      == CommandResult { stdout: plain_picture.utf8_lossy() }
+  })
+}
+
+test "a traced picture with a circle and Arabic has exactly these bytes" with scenarios {
+  input = "Late\nStaff\n  Too few officers [Ana, Bo]\n    #123456 نظام VIS معطل [Cy]\n"
+    + "Systems\n  Too few officers\n  Rework [Di]\n    Haste\n      Rework\n"
+  with_tool(() => {
+    expect run_command("--trace --top 2", input: input)
+      == CommandResult { stdout: traced_picture.utf8_lossy() }
+  })
+}
+
+test "notes from a word processor are read as they look" with scenarios {
+  input = "\u{feff}// 7 May\r\nLate\r\n\r\nStaff\r\n\tConsul's diary is full [O'Neil, René]\r\n"
+    + "\t\t// Ask the consul\r\n\t\tHiring freeze []\r\nSystems\r\n"
+    + "\tCONSUL’S dia\u{ad}ry is full [O’Neil, Rene\u{301}, \u{200b}Bo]\r\n\tOld scanners [Bo]\r\n"
+  with_tool(() => {
+    expect run_command("- --report", input: input) == CommandResult {
+      stdout: """
+        Late
+
+        Fix first
+        1. #2 Hiring freeze [3 backers; drives Staff · Systems]
+        2. #3 Old scanners [1 backer; drives Systems]
+
+        Best supported
+        #1 Consul's diary is full [3 votes; from #2]
+        #3 Old scanners [1 vote; a root]
+
+        """,
+    }
+  })
+}
+
 test "a mistake in the notes exits with 1, and a missing file with 2" with scenarios {
   with_tool(() => {
     expect run_command("", input: "Late\nPeople [Ana]") == CommandResult {
@@ -23,22 +76,24 @@ test "a mistake in the notes exits with 1, and a missing file with 2" with scena
       stderr: "fishbone: line 2: votes go on causes, not on the problem or a heading\n",
     }
 
+    expect run_command("", input: "Late\n// The first rib\nStaff [Ana]\n  Hiring freeze\n")
+      == CommandResult {
+        exit_code: 1,
+        stderr: "fishbone: line 3: votes go on causes, not on the problem or a heading\n",
+      }
+
     expect run_command("x")
       == CommandResult { exit_code: 2, stderr: "fishbone: \"x\": no such file or folder\n" }
   })
 }
 
-test "an \"and\" with no name after it is a mistake in the notes" with scenarios {
-  with_tool(() => {
-    expect run_command("", input: "Late\nStaff\n  Hiring freeze [Ana and]\n") == CommandResult {
-      exit_code: 1,
-      stderr: "fishbone: line 3: a voter's name is missing beside \"and\" or \"&\"\n",
-    }
-  })
-}
-
-test "a mistake in a written number is reported with its line" with scenarios {
+test "a mistake is reported with its line" with scenarios {
   (lines, message) = each(
+    ("  Hiring freeze [Ana and]", "line 3: a voter's name is missing beside \"and\" or \"&\""),
+    (
+      "\tHiring freeze\n    Old scanners",
+      "line 4: the indentation matches no line above it (check for a mix of tabs and spaces)",
+    ),
     ("  #0 Hiring freeze", "line 3: a cause's number has to be from 1 to 999999"),
     ("  Old scanners\n  #1000000 Freeze", "line 4: a cause's number has to be from 1 to 999999"),
     ("\n  Old scanners\n    #5 [Ana]", "line 5: expected some words"),
@@ -49,9 +104,13 @@ test "a mistake in a written number is reported with its line" with scenarios {
     ),
     ("  #12:", "line 3: expected some words"),
     ("  #5 Leave\n  #6 Leave", "line 4: this cause has a different number written on it above"),
+    (
+      "  #5 Hiring freeze\nSystems\n  Hiring freeze\n  #6 hiring freeze.",
+      "line 6: this cause has a different number written on it above",
+    ),
   )
   with_tool(() => {
-    expect run_command("", input: "Late\nStaff\n{lines}\n")
+    expect run_command(each("", "--report"), input: "Late\nStaff\n{lines}\n")
       == CommandResult { exit_code: 1, stderr: "fishbone: {message}\n" }
   })
 }
@@ -81,6 +140,11 @@ test "--out saves what would have been printed" with scenarios {
     expect run_command("notes --out fish.svg") == CommandResult {}
     expect read_file("fish.svg") == run_command("notes").stdout
     expect run_command("notes -o nowhere/fish.svg").exit_code == 3
+    expect run_command("--out nowhere/fish.svg", input: "Late\nStaff\n  Hiring freeze [Ana]\n")
+      == CommandResult {
+        exit_code: 3,
+        stderr: "fishbone: \"nowhere/fish.svg\": no such file or folder\n",
+      }
   })
 }
 
@@ -94,6 +158,14 @@ test "neither the notes nor an earlier picture are lost to a mistake" with scena
     write_file("fish.svg", "earlier")
     expect run_command("-o fish.svg", input: "Late [Ana]").exit_code == 1
     expect read_file("fish.svg") == "earlier"
+  })
+}
+
+test "--out is refused before a mistake in the notes is reported" with scenarios {
+  with_tool(() => {
+    write_file("notes.txt", "Late\nStaff\n  Hiring freeze [Ana]\n")
+    expect run_command("--out notes.txt", input: "Late\nStaff\n  Hiring freeze [3 votes]\n")
+      == refused
   })
 }
 

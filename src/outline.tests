@@ -536,6 +536,19 @@ test "a name may be in any script, and have digits and punctuation" {
   expect parse("Late\nA\n b [{name}, j.-p. li (hr)]")[2].voters == [name, "j.-p.li(hr)"]
 }
 
+// In lower case and composed, each of these has a style of apostrophe in it.
+test "a voter's apostrophe is made plain even if it's inside another character" {
+  (written, plain) = each(("\u{149}", "'n"), ("\u{1fef}", "'"), ("\u{1ffd}", "'"))
+  expect parse("Late\nA\n b [A{written}]")[2].voters == ["a{plain}"]
+}
+
+test "of a line's mistakes, those in its words come first, then its voters, place and number" {
+  expect refusal("Late\nA\n  b\n . [5]") == (4, :no_text)
+  expect refusal("Late\nA\n  b\n #0 [5]") == (4, :numeric_voter)
+  expect refusal("Late\nA\n  b\n #0 [Ana]") == (4, :bad_indent)
+  expect refusal("Late\nA\n  b\n  #0 [Ana]") == (4, :bad_number)
+}
+
 test refusal {
   ""                       => (1, :no_problem)
   "\n// nothing\n"         => (1, :no_problem)
