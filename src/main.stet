@@ -7,6 +7,7 @@ import ./outline
 import ./picture
 import ./ranking { Top }
 import ./report
+import ./saving
 import ./tracing
 
 // Draws a meeting's notes as a fishbone diagram, in SVG.
@@ -35,7 +36,7 @@ fn would_replace_notes(out: Path?, notes: [u8]) -> Bool {
   if stat.kind is not :file or stat.size == 0 { return false }
 
   contents = io.read(path)
-  contents == notes or outline.has_indented_line(contents)
+  contents == notes or saving.has_indented_line(contents)
 }
 
 fn main() -> u8 {

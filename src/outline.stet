@@ -1,6 +1,7 @@
 // Reads a meeting's notes: the problem on the first line, and then headings and causes, each
 // indented under what it explains.
 import unicode
+import ./matching
 
 part proofs/outline
 
@@ -323,30 +324,9 @@ fn Reader.write_number(edit self, position: Int, number: Number) {
   @entries[position].number = number
 }
 
-// All notes with a cause have one that isn't blank, and no picture or report has. This looks past
-// what `parse` would refuse, since notes with a mistake are still someone's notes.
-pub fn has_indented_line(contents: [u8]) -> Bool {
-  unicode.split_where(decoded(contents), is_line_break).any(line => {
-    (lead, rest) =
-      unicode.split_prefix_where(line, c => c.is_space() or unicode.is_default_ignorable(c))
-    rest != "" and visible(lead) != ""
-  })
-}
-
-// Some editors save UTF-16, which starts with a byte-order mark.
-fn decoded(contents: [u8]) -> Text {
-  match contents {
-    [0xff, 0xfe, ..] => Text.from_utf16(contents.chunks(2).filter_map(unit => unit.le16(0)))
-    [0xfe, 0xff, ..] => Text.from_utf16(contents.chunks(2).filter_map(unit => unit.be16(0)))
-    else => contents.utf8_lossy()
-  }
-}
-
-fn is_line_break(c: Char) -> Bool { c is '\n'..='\r' | '\u{85}' | '\u{2028}' | '\u{2029}' }
-
 // Returns none for a blank line or a comment.
 fn parse_line(source: Str) -> Line? {
-  seen = visible(source)
+  seen = matching.visible(source)
   (indent, _) = unicode.split_prefix_where(seen, c => c.is_space())
   content = unicode.trim(seen)
   if content.is_empty() { return none }
@@ -357,10 +337,10 @@ fn parse_line(source: Str) -> Line? {
   if before.contains("]") { fail Mistake.bad_brackets }
 
   // The words keep their own invisible characters, which join letters and emoji.
-  words = unicode.words(source.cut('[').0).filter(word => not visible(word).is_empty())
+  words = unicode.words(source.cut('[').0).filter(word => not matching.visible(word).is_empty())
   has_mark = unicode.words(before).first() is some(first) and is_list_mark(first)
   text = words[Int(has_mark)..].join(" ")
-  key = key_of(text)
+  key = matching.key_of(text)
   if key.is_empty() { fail Mistake.no_text }
 
   voters = if bracketed is some(list) { parse_voters(list) } else { [] }
@@ -393,7 +373,7 @@ fn Line.wording_at(self, depth: Int) -> Wording {
   number = Number.of(written) else fail Mistake.bad_number
   rest = @text.cut(' ').1 else fail Mistake.no_text
   text = if prefix.has_sign_apart { rest.cut(' ').1 else fail Mistake.no_text } else { rest }
-  key = key_of(text)
+  key = matching.key_of(text)
   if key.is_empty() { fail Mistake.no_text }
 
   Wording { text, key, number }
@@ -425,7 +405,7 @@ fn parse_voters(bracketed: Str) -> List<Text> {
   var voters = List<Text>()
   for index, written in unicode.split_where(list, is_separator) {
     // Unlike a key, this has all of the gaps that set off an "and" or a count.
-    spelling = unicode.name_key(plain_spelling(written))
+    spelling = unicode.name_key(matching.plain_spelling(written))
     if spelling.is_empty() { fail Mistake.empty_voter }
 
     // In "Ana, Bo, and Cy", the "and" adds nothing to the comma before it.
@@ -433,10 +413,10 @@ fn parse_voters(bracketed: Str) -> List<Text> {
     has_extra_and = index > 0 and is_and(words[0])
     for name_words in words[Int(has_extra_and)..].split_where(is_and) {
       name = name_words.join(" ")
-      voter = without_final_stops(name)
+      voter = matching.without_final_stops(name)
       if voter.is_empty() { fail Mistake.stray_and }
       if is_tally(voter) { fail Mistake.numeric_voter }
-      voters.push(key_of(voter))
+      voters.push(matching.key_of(voter))
     }
   }
 
@@ -462,64 +442,7 @@ fn is_and(word: Str) -> Bool { word is "and" | "&" }
 fn is_tally(voter: Str) -> Bool {
   (lead, rest) = unicode.split_prefix_where(voter, c => not unicode.is_letter(c))
   last_word = voter.cut_last(' ').1 else voter
-  (sign, digits) = unicode.split_suffix_where(last_word, is_any_digit)
+  (sign, digits) = unicode.split_suffix_where(last_word, matching.is_any_digit)
   ends_in_count = sign is "x" | "×" and digits != ""
-  rest.is_empty() or lead.char_list().any(is_any_digit) or ends_in_count
-}
-
-fn is_any_digit(c: Char) -> Bool { unicode.category(c) is :decimal_number | :other_number }
-
-fn key_of(text: Str) -> Text { unicode.name_key(without_spare_gaps(plain_spelling(text))) }
-
-fn plain_spelling(text: Str) -> Text {
-  var plain = ""
-  for c in visible(text).chars { plain.push_char(plain_form(c)) }
-  without_final_stops(unicode.words(plain).join(" "))
-}
-
-// A gap counts only between two letters or digits. An accent goes with the character that it's on.
-fn without_spare_gaps(text: Str) -> Text {
-  var closed = "", follows_letter = false
-  for word in unicode.words(text) {
-    for at, c in word.char_list() {
-      if at == 0 and follows_letter and is_letter_or_digit(c) { closed.push(' ') }
-      if not is_accent_or_vowel_sign(c) { follows_letter = is_letter_or_digit(c) }
-      closed.push_char(c)
-    }
-  }
-
-  closed
-}
-
-fn is_letter_or_digit(c: Char) -> Bool {
-  unicode.is_letter(c) or is_any_digit(c) or unicode.category(c) is :letter_number
-}
-
-fn is_accent_or_vowel_sign(c: Char) -> Bool {
-  unicode.category(c) is :nonspacing_mark | :spacing_mark | :enclosing_mark
-}
-
-// Keyboards and word processors differ in their apostrophes, quotes and dashes, which would
-// otherwise split one cause into two that look the same.
-fn plain_form(c: Char) -> Char {
-  match c {
-    '’' | '‘' | '‛' | 'ʼ' | 'ʻ' | '´' | '`' | '′' | '＇' => '\''
-    '“' | '”' | '„' => '"'
-    '\u{2010}'..='\u{2014}' => '-'
-    else => c
-  }
-}
-
-fn without_final_stops(text: Str) -> Str {
-  unicode.split_suffix_where(text, c => c == '.' or c.is_space()).0
-}
-
-// Pasted text brings invisible characters, and notes have to mean what they seem to.
-fn visible(text: Str) -> Text {
-  var seen = ""
-  for c in text.chars {
-    if not unicode.is_default_ignorable(c) { seen.push_char(c) }
-  }
-
-  seen
+  rest.is_empty() or lead.char_list().any(matching.is_any_digit) or ends_in_count
 }
