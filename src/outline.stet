@@ -1,11 +1,9 @@
-// Reads a meeting's notes: the problem on the first line, and then headings and causes, each
-// indented under what it explains.
-import unicode
-import ./matching
+// Builds the tree of a meeting's notes: the problem on the first line, and then headings and
+// causes, each indented under what it explains.
+import ./mistakes { BadLine, Mistake }
+import ./notation { NoteLine, Number, Wording }
 
 part proofs/outline
-
-pub type Number = Int where 1 <= it <= 999_999
 
 // One bone of the fish: the problem at depth 0, a heading at depth 1, or a cause in one place.
 pub data Entry {
@@ -18,38 +16,6 @@ pub data Entry {
   // The positions of the entries that explain it, all later than its own.
   children: List<Int> = [],
 }
-
-pub table Mistake | advice: Str {
-  not_utf8        | "the text isn't UTF-8"
-  control_char    | "the line has a control character, or a line break other than LF or CR LF"
-  no_problem      | "expected the problem on the first line"
-  no_text         | "expected some words"
-  bad_indent      | "the indentation matches no line above it (check for a mix of tabs and spaces)"
-  bad_brackets    | "square brackets hold the voters, once, at the end of the line, as in [Ana, Bo]"
-  empty_voter     | "a voter's name is missing beside a comma"
-  stray_and       | "a voter's name is missing beside \"and\" or \"&\""
-  numeric_voter   | "list the voters by name, as in [Ana, Bo], so that each can be counted once"
-  misplaced_votes | "votes go on causes, not on the problem or a heading"
-  bad_number      | "a cause's number has to be from 1 to 999999"
-  number_taken    | "this number is written on a different cause above"
-  second_number   | "this cause has a different number written on it above"
-}
-
-pub data BadLine { number: Int, mistake: Mistake }
-
-data Line {
-  indent: Text,
-  text: Text,
-  key: Text,
-  voters: List<Text>,
-  prefix: NumberPrefix?,  // Only a cause has a number, so its words depend on its depth.
-}
-
-// A start such as "#12" or "#12:", or with its sign apart, "#12 -".
-data NumberPrefix { digits: Text, has_sign_apart: Bool }
-
-// What a line says, once its depth is known.
-data Wording { text: Text, key: Text, number: Number? = none }
 
 // An entry that later lines may still be indented under.
 data OpenEntry { indent: Text, position: Int }
@@ -129,37 +95,37 @@ pub spec fn numbers_agree(entries: [Entry]) -> Bool {
 }
 
 // Returns none for a blank line, a comment or a mistake.
-spec fn line_in(bytes: [u8]) -> Line? {
+spec fn line_in(bytes: [u8]) -> NoteLine? {
   if bytes.size > Size.max_items() { return none }  // No input is that long.
   source = try bytes.utf8()
-  if parse_line(source) returns line { line } else { none }
+  if notation.parse_line(source) returns line { line } else { none }
 }
 
 spec fn rows_of(input: [u8]) -> [[u8]] { (input.strip_prefix("\u{feff}") else input).parts('\n') }
 
 // Returns none for a mistake.
-spec fn wording_in(line: Line, depth: Int) -> Wording? {
+spec fn wording_in(line: NoteLine, depth: Int) -> Wording? {
   opaque
   if line.wording_at(depth) returns wording { wording } else { none }
 }
 
 // The entry names the same thing as the line, and has any number that's written on it.
-spec fn holds(entry: Entry, line: Line) -> Bool {
+spec fn holds(entry: Entry, line: NoteLine) -> Bool {
   wording_in(line, entry.depth) is some(wording)
     and entry.key == wording.key
     and (wording.number is none or entry.number == wording.number)
 }
 
-spec fn has_words_of(entry: Entry, line: Line) -> Bool {
+spec fn has_words_of(entry: Entry, line: NoteLine) -> Bool {
   wording_in(line, entry.depth) is some(wording) and entry.text == wording.text
 }
 
-spec fn has_number_of(entry: Entry, line: Line) -> Bool {
+spec fn has_number_of(entry: Entry, line: NoteLine) -> Bool {
   wording_in(line, entry.depth) is some(wording) and entry.number == wording.number
 }
 
 // A line explains the nearest one above it that's indented less, or else the problem.
-spec fn explains(lines: [Line], at: Int, above: Int) -> Bool {
+spec fn explains(lines: [NoteLine], at: Int, above: Int) -> Bool {
   0 <= above < at < lines.size
     and (above == 0 or lines[above].indent.size < lines[at].indent.size)
     and every between in above + 1..at { lines[between].indent.size >= lines[at].indent.size }
@@ -169,7 +135,7 @@ spec fn explains(lines: [Line], at: Int, above: Int) -> Bool {
 spec data Placement { positions: List<Int> }
 
 // Each line has an entry that holds it, under the entry of the line that it explains.
-spec fn holds_every_line(entries: [Entry], lines: [Line], positions: [Int]) -> Bool {
+spec fn holds_every_line(entries: [Entry], lines: [NoteLine], positions: [Int]) -> Bool {
   positions.size == lines.size
     and (every at, position in positions {
       0 <= position < entries.size
@@ -185,7 +151,7 @@ spec fn holds_every_line(entries: [Entry], lines: [Line], positions: [Int]) -> B
 
 // Each entry has the words of its first line, no number but one from its lines, and the voters of
 // all of its lines and no others.
-spec fn adds_nothing(entries: [Entry], lines: [Line], positions: [Int]) -> Bool {
+spec fn adds_nothing(entries: [Entry], lines: [NoteLine], positions: [Int]) -> Bool {
   positions.size == lines.size
     and (every position, entry in entries {
       any at, line in lines {
@@ -243,7 +209,7 @@ fn Reader.read(edit self, bytes: [u8]) {
   claim if succeeds { is_step(old self, line_in(bytes), self) }
 
   source = bytes.utf8() else fail Mistake.not_utf8
-  line = parse_line(source) else return
+  line = notation.parse_line(source) else return
   if @entries.is_empty() {
     if not line.voters.is_empty() { fail Mistake.misplaced_votes }
     prove wording_in(line, 0) == Wording { text: line.text, key: line.key } by {
@@ -262,7 +228,7 @@ fn Reader.read(edit self, bytes: [u8]) {
 }
 
 // Returns the position of the line's entry.
-fn Reader.add_line(edit self, parent: Int, line: Line) -> Int {
+fn Reader.add_line(edit self, parent: Int, line: NoteLine) -> Int {
   proved require 0 <= parent < @entries.size
   claim @open == old @open
   claim if succeeds {
@@ -322,127 +288,4 @@ fn Reader.write_number(edit self, position: Int, number: Number) {
   @numbers[key] = number
   @owners[number] = key
   @entries[position].number = number
-}
-
-// Returns none for a blank line or a comment.
-fn parse_line(source: Str) -> Line? {
-  seen = matching.visible(source)
-  (indent, _) = unicode.split_prefix_where(seen, c => c.is_space())
-  content = unicode.trim(seen)
-  if content.is_empty() { return none }
-  if (indent + content).char_list().any(is_control) { fail Mistake.control_char }
-  if content.starts_with("//") { return none }
-
-  (before, bracketed) = content.cut('[')
-  if before.contains("]") { fail Mistake.bad_brackets }
-
-  // The words keep their own invisible characters, which join letters and emoji.
-  words = unicode.words(source.cut('[').0).filter(word => not matching.visible(word).is_empty())
-  has_mark = unicode.words(before).first() is some(first) and is_list_mark(first)
-  text = words[Int(has_mark)..].join(" ")
-  key = matching.key_of(text)
-  if key.is_empty() { fail Mistake.no_text }
-
-  voters = if bracketed is some(list) { parse_voters(list) } else { [] }
-
-  // The brackets are included, since one can't stand in for the white space after a number.
-  prefix = number_prefix(unicode.words(content)[Int(has_mark)..])
-  Line { indent, text, key, voters, prefix }
-}
-
-fn number_prefix(words: [Str]) -> NumberPrefix? {
-  (digits, sign) = unicode.split_prefix_where(try words[0].strip_prefix("#"), c => c is '0'..='9')
-  if digits == "" or (sign != "" and not is_number_sign(sign)) { return none }
-
-  has_sign_apart = sign == "" and words.get(1) is some(next) and is_number_sign(next)
-  NumberPrefix { digits, has_sign_apart }
-}
-
-fn is_number_sign(word: Str) -> Bool {
-  word.char_list() is [':' | '.' | ')' | '-' | '\u{2010}'..='\u{2014}']
-}
-
-// Takes a cause's number off its words. The problem and a heading keep all of theirs.
-fn Line.wording_at(self, depth: Int) -> Wording {
-  claim if succeeds and depth < 2 { result == Wording { text: @text, key: @key } }
-
-  if depth < 2 { return Wording { text: @text, key: @key } }
-
-  prefix = @prefix else return Wording { text: @text, key: @key }
-  written = prefix.digits.to_int() else fail Mistake.bad_number
-  number = Number.of(written) else fail Mistake.bad_number
-  rest = @text.cut(' ').1 else fail Mistake.no_text
-  text = if prefix.has_sign_apart { rest.cut(' ').1 else fail Mistake.no_text } else { rest }
-  key = matching.key_of(text)
-  if key.is_empty() { fail Mistake.no_text }
-
-  Wording { text, key, number }
-}
-
-// A bullet, or a label such as "12)", "2.1.", "a)" or "iv.". A capital is left alone, since it's
-// often an initial, as in "J. Smith".
-fn is_list_mark(word: Str) -> Bool {
-  if word is "-" | "*" | "+" | "•" | "◦" | "▪" | "‣" | "●" | "○" | "■" | "–" { return true }
-
-  label = word.strip_suffix(".") else word.strip_suffix(")") else return false
-  is_number = label.split('.').all(group => group != "" and group.bytes.all(c => c.is_digit()))
-  is_letter = label.bytes is ['a'..='z']
-  is_roman = label != "" and label.bytes.all(c => c is 'i' | 'v' | 'x')
-  is_number or is_letter or is_roman
-}
-
-// This includes the line breaks other than LF, where an editor would show two lines and not one.
-fn is_control(c: Char) -> Bool {
-  c != '\t' and unicode.category(c) is :control | :line_separator | :paragraph_separator
-}
-
-// Reads what follows the opening bracket.
-fn parse_voters(bracketed: Str) -> List<Text> {
-  list = bracketed.strip_suffix("]") else fail Mistake.bad_brackets
-  if list.contains("[") or list.contains("]") { fail Mistake.bad_brackets }
-  if unicode.trim(list).is_empty() { return [] }
-
-  var voters = List<Text>()
-  for index, written in unicode.split_where(list, is_separator) {
-    // Unlike a key, this has all of the gaps that set off an "and" or a count.
-    spelling = unicode.name_key(matching.plain_spelling(written))
-    if spelling.is_empty() { fail Mistake.empty_voter }
-
-    // In "Ana, Bo, and Cy", the "and" adds nothing to the comma before it.
-    words = unicode.words(spelling)
-    has_extra_and = index > 0 and is_and(words[0])
-    for name_words in words[Int(has_extra_and)..].split_where(is_and) {
-      name = name_words.join(" ")
-      voter = matching.without_final_stops(name)
-      if voter.is_empty() { fail Mistake.stray_and }
-      if is_tally(voter) { fail Mistake.numeric_voter }
-      voters.push(matching.key_of(voter))
-    }
-  }
-
-  voters
-}
-
-// The commas and semicolons of Latin, Arabic and East Asian keyboards, in all of their forms.
-fn is_separator(c: Char) -> Bool {
-  match c {
-    ',' | ';' | '،' | '؛' | '、' => true
-    '\u{ff0c}' | '\u{ff1b}' | '\u{ff64}' => true  // Full-width and half-width.
-    '\u{fe50}' | '\u{fe51}' | '\u{fe54}' => true  // Small.
-    '\u{fe10}' | '\u{fe11}' | '\u{fe14}' => true  // Vertical.
-    else => false
-  }
-}
-
-// The word is already in lower case.
-fn is_and(word: Str) -> Bool { word is "and" | "&" }
-
-// A name has a letter before any digit, as "Desk 4" has, and "4 votes" and "||||" haven't. Nor does
-// it end in a count, as "Ana x2" does.
-fn is_tally(voter: Str) -> Bool {
-  (lead, rest) = unicode.split_prefix_where(voter, c => not unicode.is_letter(c))
-  last_word = voter.cut_last(' ').1 else voter
-  (sign, digits) = unicode.split_suffix_where(last_word, matching.is_any_digit)
-  ends_in_count = sign is "x" | "×" and digits != ""
-  rest.is_empty() or lead.char_list().any(matching.is_any_digit) or ends_in_count
 }

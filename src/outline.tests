@@ -1,3 +1,4 @@
+import unicode
 import ./samples { Meeting, notes_from, notes_of, short_meeting }
 
 // Writes the tree on one line, as in "Late(People(Leave) Tools)".

@@ -1,8 +1,10 @@
 // Why `parse` holds every line, one line at a time.
 part of outline
 
+import ../notation
+
 // The open entries that are indented less than the line stay open, and the line's own follows them.
-spec fn opens(before: [OpenEntry], line: Line, after: [OpenEntry]) -> Bool {
+spec fn opens(before: [OpenEntry], line: NoteLine, after: [OpenEntry]) -> Bool {
   kept = after.size - 1
   0 <= kept <= before.size
     and (every level in 0..kept { after[level] == before[level] })
@@ -11,7 +13,7 @@ spec fn opens(before: [OpenEntry], line: Line, after: [OpenEntry]) -> Bool {
 }
 
 // The line's entry is at `position`, which may be new, and the other entries lose nothing.
-spec fn adds(before: [Entry], line: Line, position: Int, after: [Entry]) -> Bool {
+spec fn adds(before: [Entry], line: NoteLine, position: Int, after: [Entry]) -> Bool {
   0 <= position < after.size
     and holds(after[position], line)
     and (after.size == before.size
@@ -40,7 +42,7 @@ spec fn innermost(open: [OpenEntry]) -> Int {
   if open.size == 0 { 0 } else { open[open.size - 1].position }
 }
 
-spec fn is_step(before: Reader, found: Line?, after: Reader) -> Bool {
+spec fn is_step(before: Reader, found: NoteLine?, after: Reader) -> Bool {
   line = found else return identical(after, before)
   adds(before.entries, line, innermost(after.open), after.entries)
     and if before.entries.size == 0 {
@@ -53,24 +55,24 @@ spec fn is_step(before: Reader, found: Line?, after: Reader) -> Bool {
     }
 }
 
-spec fn position_of(found: Line?, reader: Reader) -> [Int] {
+spec fn position_of(found: NoteLine?, reader: Reader) -> [Int] {
   if found is none { [] } else { [innermost(reader.open)] }
 }
 
 // Every later line is indented more.
-spec fn is_open(lines: [Line], at: Int) -> Bool {
+spec fn is_open(lines: [NoteLine], at: Int) -> Bool {
   1 <= at < lines.size
     and every later in at + 1..lines.size { lines[later].indent.size > lines[at].indent.size }
 }
 
-spec fn stands_for(entry: OpenEntry, lines: [Line], positions: [Int], at: Int) -> Bool {
+spec fn stands_for(entry: OpenEntry, lines: [NoteLine], positions: [Int], at: Int) -> Bool {
   is_open(lines, at)
     and at < positions.size
     and entry.indent == lines[at].indent
     and entry.position == positions[at]
 }
 
-spec fn are_the_open_lines(open: [OpenEntry], lines: [Line], positions: [Int]) -> Bool {
+spec fn are_the_open_lines(open: [OpenEntry], lines: [NoteLine], positions: [Int]) -> Bool {
   (every entry in open {
     any at in 1..lines.size { stands_for(entry, lines, positions, at) }
   })
@@ -81,14 +83,20 @@ spec fn are_the_open_lines(open: [OpenEntry], lines: [Line], positions: [Int]) -
     }
 }
 
-spec fn has_read(reader: Reader, lines: [Line], positions: [Int]) -> Bool {
+spec fn has_read(reader: Reader, lines: [NoteLine], positions: [Int]) -> Bool {
   opaque
   holds_every_line(reader.entries, lines, positions)
     and adds_nothing(reader.entries, lines, positions)
     and are_the_open_lines(reader.open, lines, positions)
 }
 
-proof fn reading(before: Reader, lines: [Line], positions: [Int], found: Line?, after: Reader) {
+proof fn reading(
+  before: Reader,
+  lines: [NoteLine],
+  positions: [Int],
+  found: NoteLine?,
+  after: Reader,
+) {
   require has_read(before, lines, positions), is_step(before, found, after)
   claim has_read(
     after,
@@ -108,9 +116,9 @@ proof fn reading(before: Reader, lines: [Line], positions: [Int], found: Line?, 
 
 proof fn still_holds(
   before: [Entry],
-  lines: [Line],
+  lines: [NoteLine],
   positions: [Int],
-  line: Line,
+  line: NoteLine,
   position: Int,
   after: [Entry],
 ) {
@@ -127,9 +135,9 @@ proof fn still_holds(
 
 proof fn still_adds_nothing(
   before: [Entry],
-  lines: [Line],
+  lines: [NoteLine],
   positions: [Int],
-  line: Line,
+  line: NoteLine,
   position: Int,
   after: [Entry],
 ) {
@@ -140,9 +148,9 @@ proof fn still_adds_nothing(
 
 proof fn still_open(
   before: [OpenEntry],
-  lines: [Line],
+  lines: [NoteLine],
   positions: [Int],
-  line: Line,
+  line: NoteLine,
   after: [OpenEntry],
 ) {
   require lines.size > 0, positions.size == lines.size
