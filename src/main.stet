@@ -57,7 +57,7 @@ fn main() -> u8 {
   if is_clash { return report_error(2, "--out would replace the notes") }
 
   entries = outline.parse(input) catch bad {
-    return report_error(1, "line {bad.number}: {bad.mistake.advice}")
+    return report_error(1, "line {bad.line_number}: {bad.mistake.advice}")
   }
 
   output = if options.report {

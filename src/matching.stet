@@ -2,8 +2,17 @@
 import unicode
 
 // Two wordings name the same thing exactly when their keys are equal.
-pub fn key_of(text: Str) -> Text { unicode.name_key(without_spare_gaps(plain_spelling(text))) }
+pub fn key_of(text: Str) -> Text { key_of_plain(plain_spelling(text)) }
 
+// Takes what `plain_spelling` returned, or some of its words.
+pub fn key_of_plain(plain: Str) -> Text { unicode.name_key(without_spare_gaps(plain)) }
+
+// Says whether it has nothing but full stops, gaps and invisible characters, so its key is empty.
+pub fn is_wordless(text: Str) -> Bool {
+  text.chars.all(c => c == '.' or c.is_space() or unicode.is_default_ignorable(c))
+}
+
+// Unlike a key, this keeps its case, and a gap after every word but the last.
 pub fn plain_spelling(text: Str) -> Text {
   var plain = ""
   for c in visible(text).chars { plain.push_char(plain_form(c)) }
@@ -40,10 +49,12 @@ fn plain_form(c: Char) -> Char {
   match c {
     '’' | '‘' | '‛' | 'ʼ' | 'ʻ' | '´' | '`' | '′' | '＇' => '\''
     '“' | '”' | '„' => '"'
-    '\u{2010}'..='\u{2014}' => '-'
-    else => c
+    else => if is_dash(c) { '-' } else { c }
   }
 }
+
+// Hyphens count too.
+pub fn is_dash(c: Char) -> Bool { c is '-' | '\u{2010}'..='\u{2014}' }
 
 pub fn without_final_stops(text: Str) -> Str {
   unicode.split_suffix_where(text, c => c == '.' or c.is_space()).0

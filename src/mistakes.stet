@@ -16,4 +16,4 @@ pub table Mistake | advice: Str {
   second_number   | "this cause has a different number written on it above"
 }
 
-pub data BadLine { number: Int, mistake: Mistake }
+pub data BadLine { line_number: Int, mistake: Mistake }

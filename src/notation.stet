@@ -1,28 +1,25 @@
 // Reads one line of the notes: its indentation, list mark, number, words and voters.
 import unicode
-import ./matching
+import ./matching { visible }
 import ./mistakes { Mistake }
 import ./voter_list
 
 pub type Number = Int where 1 <= it <= 999_999
 
+// Only a cause has a number, so what its words say isn't known until it has a place in the tree.
 pub data NoteLine {
   indent: Text,
-  text: Text,
-  key: Text,
-  voters: List<Text>,
-  prefix: NumberPrefix?,  // Only a cause has a number, so its words depend on its depth.
+  words: List<Text>,      // Those between its list mark and its voters, as they're written.
+  touches_bracket: Bool,  // No white space parts the last word from the voters' bracket.
+  voters: List<Text>,     // The keys of their names.
 }
 
-// A start such as "#12" or "#12:", or with its sign apart, "#12 -".
-data NumberPrefix { digits: Text, has_sign_apart: Bool }
-
-// What a line says, once its depth is known.
-pub data Wording { text: Text, key: Text, number: Number? = none }
+// What a line says, as the problem, a heading or a cause.
+pub data Wording { text: Text, key: Text, number: Number? }
 
 // Returns none for a blank line or a comment.
 pub fn parse_line(source: Str) -> NoteLine? {
-  seen = matching.visible(source)
+  seen = visible(source)
   (indent, _) = unicode.split_prefix_where(seen, c => c.is_space())
   content = unicode.trim(seen)
   if content.is_empty() { return none }
@@ -33,47 +30,61 @@ pub fn parse_line(source: Str) -> NoteLine? {
   if before.contains("]") { fail Mistake.bad_brackets }
 
   // The words keep their own invisible characters, which join letters and emoji.
-  words = unicode.words(source.cut('[').0).filter(word => not matching.visible(word).is_empty())
-  has_mark = unicode.words(before).first() is some(first) and is_list_mark(first)
-  text = words[Int(has_mark)..].join(" ")
-  key = matching.key_of(text)
-  if key.is_empty() { fail Mistake.no_text }
+  written = unicode.words(source.cut('[').0).filter(word => not visible(word).is_empty())
+  has_mark = written.first() is some(first) and is_list_mark(visible(first))
+  words = written[Int(has_mark)..].map(word => "{word}")
+  if words.all(word => matching.is_wordless(word)) { fail Mistake.no_text }
 
   voters = if bracketed is some(list) { voter_list.parse(list) } else { [] }
-
-  // The brackets are included, since one can't stand in for the white space after a number.
-  prefix = number_prefix(unicode.words(content)[Int(has_mark)..])
-  NoteLine { indent, text, key, voters, prefix }
+  touches_bracket = bracketed is not none and unicode.trim(before) == before
+  NoteLine { indent, words, touches_bracket, voters }
 }
 
-fn number_prefix(words: [Str]) -> NumberPrefix? {
-  (digits, sign) = unicode.split_prefix_where(try words[0].strip_prefix("#"), c => c is '0'..='9')
+// The problem and a heading keep all of their words, even one that looks like a number.
+pub fn NoteLine.as_title(self) -> Wording {
+  claim result.text == @words.join(" ") and result.key == matching.key_of(result.text)
+  claim result.number is none
+
+  wording_of(@words, none)
+}
+
+// Takes any written number off the words.
+pub fn NoteLine.as_cause(self) -> Wording {
+  (digits, words) = @split_at_number() else return wording_of(@words, none)
+  written = digits.to_int() else fail Mistake.bad_number
+  number = Number.of(written) else fail Mistake.bad_number
+  if words.all(word => matching.is_wordless(word)) { fail Mistake.no_text }
+
+  wording_of(words, number)
+}
+
+fn wording_of(words: [Text], number: Number?) -> Wording {
+  text = words.join(" ")
+  Wording { text, key: matching.key_of(text), number }
+}
+
+// If the line starts as "#12", "#12:" or "#12 -" do, returns the digits and the words that follow.
+fn NoteLine.split_at_number(self) -> (Text, [Text])? {
+  first = try @spaced_word(0)
+  (digits, sign) = unicode.split_prefix_where(try first.strip_prefix("#"), c => c is '0'..='9')
   if digits == "" or (sign != "" and not is_number_sign(sign)) { return none }
 
-  has_sign_apart = sign == "" and words.get(1) is some(next) and is_number_sign(next)
-  NumberPrefix { digits, has_sign_apart }
+  if sign == "" and @spaced_word(1) is some(next) and is_number_sign(next) {
+    (digits, @words[2..])
+  } else {
+    (digits, @words[1..])
+  }
+}
+
+// Returns the word as it looks, if white space or the line's end follows it, and not a bracket.
+fn NoteLine.spaced_word(self, at: Int) -> Text? {
+  if @touches_bracket and at == @words.size - 1 { return none }
+
+  visible(try @words.get(at))
 }
 
 fn is_number_sign(word: Str) -> Bool {
-  word.char_list() is [':' | '.' | ')' | '-' | '\u{2010}'..='\u{2014}']
-}
-
-// Takes a cause's number off its words. The problem and a heading keep all of theirs.
-pub fn NoteLine.wording_at(self, depth: Int) -> Wording {
-  claim if succeeds and depth < 2 { result == Wording { text: @text, key: @key } }
-
-  if depth < 2 { return Wording { text: @text, key: @key } }
-
-  prefix = @prefix else return Wording { text: @text, key: @key }
-  written = prefix.digits.to_int() else fail Mistake.bad_number
-  number = Number.of(written) else fail Mistake.bad_number
-  rest = @text.cut(' ').1 else fail Mistake.no_text
-  text = if prefix.has_sign_apart { rest.cut(' ').1 else fail Mistake.no_text } else { rest }
-
-  key = matching.key_of(text)
-  if key.is_empty() { fail Mistake.no_text }
-
-  Wording { text, key, number }
+  word.char_list() is [c] and (c is ':' | '.' | ')' or matching.is_dash(c))
 }
 
 // A bullet, or a label such as "12)", "2.1.", "a)" or "iv.". A capital is left alone, since it's

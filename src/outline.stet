@@ -106,7 +106,8 @@ spec fn rows_of(input: [u8]) -> [[u8]] { (input.strip_prefix("\u{feff}") else in
 // Returns none for a mistake.
 spec fn wording_in(line: NoteLine, depth: Int) -> Wording? {
   opaque
-  if line.wording_at(depth) returns wording { wording } else { none }
+  if depth < 2 { return line.as_title() }
+  if line.as_cause() returns wording { wording } else { none }
 }
 
 // The entry names the same thing as the line, and has any number that's written on it.
@@ -183,24 +184,24 @@ pub fn parse(input: [u8]) -> List<Entry> {
     }
   }
 
-  var reader = Reader {}, number = 0
+  var reader = Reader {}, line_number = 0
   spec rows = rows_of(input)
   spec var placed = Placement { positions: [] }
   for bytes in (input.strip_prefix("\u{feff}") else input).split('\n') {
-    invariant 0 <= number <= rows.size and _rest.remaining() == rows[number..]
+    invariant 0 <= line_number <= rows.size and _rest.remaining() == rows[line_number..]
 
     // The entries hold the lines so far, and the open ones are those that a line may still explain.
-    invariant has_read(reader, rows[..number].filter_map(line_in), placed.positions)
+    invariant has_read(reader, rows[..line_number].filter_map(line_in), placed.positions)
 
     spec before = reader
-    spec lines = rows[..number].filter_map(line_in)
-    number += 1
-    reader.read(bytes) catch mistake { fail BadLine { number, mistake } }
+    spec lines = rows[..line_number].filter_map(line_in)
+    line_number += 1
+    reader.read(bytes) catch mistake { fail BadLine { line_number, mistake } }
     proof reading(before, lines, placed.positions, line_in(bytes), reader)
     spec placed = Placement { positions: placed.positions + position_of(line_in(bytes), reader) }
   }
 
-  if reader.entries.is_empty() { fail BadLine { number: 1, mistake: :no_problem } }
+  if reader.entries.is_empty() { fail BadLine { line_number: 1, mistake: :no_problem } }
 
   reader.entries
 }
@@ -212,11 +213,10 @@ fn Reader.read(edit self, bytes: [u8]) {
   line = notation.parse_line(source) else return
   if @entries.is_empty() {
     if not line.voters.is_empty() { fail Mistake.misplaced_votes }
-    prove wording_in(line, 0) == Wording { text: line.text, key: line.key } by {
-      unfold wording_in(line, 0)
-    }
 
-    @entries.push(Entry { text: line.text, key: line.key, depth: 0, heading: 0 })
+    problem = line.as_title()
+    prove wording_in(line, 0) == problem by { unfold wording_in(line, 0) }
+    @entries.push(Entry { text: problem.text, key: problem.key, depth: 0, heading: 0 })
     return
   }
 
@@ -237,7 +237,7 @@ fn Reader.add_line(edit self, parent: Int, line: NoteLine) -> Int {
       and @entries[parent].children.has(result)
   }
 
-  wording = line.wording_at(@entries[parent].depth + 1)
+  wording = if parent == 0 { line.as_title() } else { line.as_cause() }
   prove wording_in(line, @entries[parent].depth + 1) == wording
   position = @find_or_add(parent, wording)
   prove wording_in(line, @entries[position].depth) == wording

@@ -364,7 +364,7 @@ test "any other line break is refused, unless the line ends there anyway" {
 }
 
 fn refusal(notes: [u8]) -> (Int, Mistake)? {
-  _ = parse(notes) catch bad { return (bad.number, bad.mistake) }
+  _ = parse(notes) catch bad { return (bad.line_number, bad.mistake) }
   none
 }
 

@@ -3,7 +3,7 @@ import unicode
 import ./matching
 import ./mistakes { Mistake }
 
-// Reads what follows the opening bracket.
+// Reads what follows the opening bracket, and returns the key of each name.
 pub fn parse(bracketed: Str) -> List<Text> {
   list = bracketed.strip_suffix("]") else fail Mistake.bad_brackets
   if list.contains("[") or list.contains("]") { fail Mistake.bad_brackets }
@@ -11,8 +11,9 @@ pub fn parse(bracketed: Str) -> List<Text> {
 
   var voters = List<Text>()
   for index, written in unicode.split_where(list, is_separator) {
-    // Unlike a key, this has all of the gaps that set off an "and" or a count.
-    spelling = unicode.name_key(matching.plain_spelling(written))
+    // This has all of the gaps that set off an "and" or a count. It goes into lower case first,
+    // since that can bring out an apostrophe, as it does in "ŉ".
+    spelling = matching.plain_spelling(unicode.name_key(written))
     if spelling.is_empty() { fail Mistake.empty_voter }
 
     // In "Ana, Bo, and Cy", the "and" adds nothing to the comma before it.
@@ -23,7 +24,7 @@ pub fn parse(bracketed: Str) -> List<Text> {
       voter = matching.without_final_stops(name)
       if voter.is_empty() { fail Mistake.stray_and }
       if is_tally(voter) { fail Mistake.numeric_voter }
-      voters.push(matching.key_of(voter))
+      voters.push(matching.key_of_plain(voter))
     }
   }
 
