@@ -9,14 +9,14 @@ pub data Cause {
   voters: Set<Text> = Set(),
   headings: Set<Int> = Set(),  // Their positions in the outline.
   places: Int = 0,
-  is_root: Bool = true,
+  has_deeper_cause: Bool = false,  // In any of its places.
 }
 
 pub fn Cause.votes(self) -> Int { @voters.size }
 
 pub fn Cause.recurs(self) -> Bool { @places > 1 }
 
-pub fn Cause.is_shared_root(self) -> Bool { @is_root and @headings.size > 1 }
+pub fn Cause.is_shared_root(self) -> Bool { not @has_deeper_cause and @headings.size > 1 }
 
 // The most votes come first, and ties keep their order.
 pub fn by_support(all: [Cause]) -> List<Cause> { all.sorted_by(cause => -cause.votes()) }
@@ -35,7 +35,7 @@ spec fn is_under_several_headings(entries: [Entry], key: Text) -> Bool {
 
 spec fn sums_up(cause: Cause, key: Text, entries: [Entry]) -> Bool {
   cause.places == entries.count(entry => lists(entry, key))
-    and cause.is_root == is_never_explained(entries, key)
+    and cause.has_deeper_cause == not is_never_explained(entries, key)
     and (every heading: Int {
       cause.headings.has(heading)
         == any entry in entries { lists(entry, key) and entry.heading == heading }
@@ -110,7 +110,7 @@ pub fn gather(entries: [Entry]) -> Map<Text, Cause> {
     cause.voters.extend(entry.voters)
     cause.headings.add(entry.heading)
     cause.places += 1
-    if not entry.children.is_empty() { cause.is_root = false }
+    if not entry.children.is_empty() { cause.has_deeper_cause = true }
   }
 
   prove every key, cause in causes {

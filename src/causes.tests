@@ -62,7 +62,7 @@ test marks_of_x {
 
 fn votes_and_gold(notes: Str) -> Map<Text, (Int, Bool)> {
   all = causes_in(notes).values()
-  is_best = ranking.highlights(all.map(cause => cause.votes()), 3)
+  is_best = ranking.in_top(all.map(cause => cause.votes()), 3)
   Map.of(all, cause => (cause.text, (cause.votes(), is_best[cause.index])))
 }
 

@@ -72,7 +72,7 @@ pub fn assign(all: [Cause], top: Top, findings: Findings?) -> List<Marks> {
     }
   }
 
-  best = ranking.highlights(all.map(cause => cause.votes()), top)
+  best = ranking.in_top(all.map(cause => cause.votes()), top)
   var marks = List<Marks>(), roots = 0
   for index, cause in all {
     invariant marks.size == index and roots == shared_roots_in(all[..index], findings)

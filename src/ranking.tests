@@ -1,4 +1,4 @@
-test highlights {
+test in_top {
   [], 3              => []
   [1, 5, 3, 4], 2    => [false, true, false, true]
   [3, 5, 3, 1, 3], 2 => [true, true, true, false, true]
@@ -11,11 +11,11 @@ test highlights {
 type FewVotes = Int where 0 <= it <= 4
 type SmallTop = Int where 1 <= it <= 6
 
-test "highlights match a cutoff that's read off a sorted list" (
+test "the top ones match a cutoff that's read off a sorted list" (
   drawn: List<FewVotes>,
   top: SmallTop,
 ) {
   votes = drawn.map(count => Int(count))
   cutoff = votes.sorted().reversed().get(top - 1) else 0
-  expect highlights(votes, top) == votes.map(count => count >= cutoff and count != 0)
+  expect in_top(votes, top) == votes.map(count => count >= cutoff and count != 0)
 }

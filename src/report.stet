@@ -16,7 +16,7 @@ pub fn write(entries: [Entry], top: Top) -> Text {
     section.add(root_line(root, entries, all))
   }
 
-  is_best = ranking.highlights(all.map(cause => cause.votes()), top)
+  is_best = ranking.in_top(all.map(cause => cause.votes()), top)
   for cause in causes.by_support(all) {
     if is_best[cause.index] { best.add(cause_line(cause, findings, all)) }
   }

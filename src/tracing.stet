@@ -18,7 +18,7 @@ pub data Root {
 pub type Findings {
   pub readonly roots: List<Root>,  // With the best backed first.
   positions: Map<Int, Int>,  // For each cause, where the root that it's part of is in `roots`.
-  links: Chains,
+  chains: Chains,
 }
   claim every cause, at in @positions { 0 <= at < @roots.size and @roots[at].members.has(cause) }
   claim every root in @roots {
@@ -35,7 +35,7 @@ pub fn Findings.root_of(self, cause: Int) -> read Root? {
 
 // Returns the first cause of each root that has the cause or drives it, in the roots' order.
 pub fn Findings.roots_behind(self, cause: Int) -> List<Int> {
-  is_behind = @links.behind([cause])
+  is_behind = @chains.behind([cause])
   @roots.map(root => root.members[0]).filter(first => is_behind[first])
 }
 
@@ -118,12 +118,12 @@ spec fn comes_before(a: Root, b: Root) -> Bool {
 
 // `by_key` has the causes of `entries`.
 pub fn find_roots(entries: [Entry], by_key: Map<Text, Cause>, top: Top) -> Findings {
-  claim are_links_of(result.links.links, entries, by_key)
-  claim every root in result.roots { has_its_causes(root, by_key.size, result.links.links) }
+  claim are_links_of(result.chains.links, entries, by_key)
+  claim every root in result.roots { has_its_causes(root, by_key.size, result.chains.links) }
 
   // No cause is lost, and no root comes twice.
   claim every cause in 0..by_key.size {
-    any root in result.roots { leads_to(result.links.links, root.members[0], cause) }
+    any root in result.roots { leads_to(result.chains.links, root.members[0], cause) }
   }
 
   claim every j, later in result.roots {
@@ -132,14 +132,14 @@ pub fn find_roots(entries: [Entry], by_key: Map<Text, Cause>, top: Top) -> Findi
 
   claim every root in result.roots {
     root.backers
-      == backers_of(root.members[0], result.links.links, ballots_in(by_key.values()).values())
+      == backers_of(root.members[0], result.chains.links, ballots_in(by_key.values()).values())
   }
 
   claim every root in result.roots {
     are_headings_of(
       root.headings,
       root.members[0],
-      result.links.links,
+      result.chains.links,
       entries.size,
       entries,
       by_key,
@@ -163,17 +163,18 @@ pub fn find_roots(entries: [Entry], by_key: Map<Text, Cause>, top: Top) -> Findi
   }
 
   all = by_key.values()
-  links = Chains(all.size, links_in(entries, by_key))
+  chains = Chains(all.size, links_in(entries, by_key))
   (backers, headings) =
-    (count_backers(links, ballots_in(all).values()), driven_headings(links, entries, by_key))
+    (count_backers(chains, ballots_in(all).values()), driven_headings(chains, entries, by_key))
 
   // The causes of a circle all drive the same things, so the first can stand for the rest.
-  groups = links.roots()
+  groups = chains.roots()
   support = groups.map(members => backers[members[0]])
-  is_first = ranking.highlights(support, top)
+  is_first = ranking.in_top(support, top)
   var roots = List.filled_by(groups.size, at => Root {
     members: groups[at],
-    is_circle: not all[groups[at][0]].is_root,
+    // Whatever drives a root's cause is in that root too, so a deeper cause closes a circle.
+    is_circle: all[groups[at][0]].has_deeper_cause,
     backers: support[at],
     headings: headings[groups[at][0]],
     rank: ranking.rank(support[at], support),
@@ -185,7 +186,7 @@ pub fn find_roots(entries: [Entry], by_key: Map<Text, Cause>, top: Top) -> Findi
   }
 
   roots.sort_by(root => (-root.backers, -root.headings.size, root.members[0]))
-  Findings { positions: positions_in(roots), roots, links }
+  Findings { positions: positions_in(roots), roots, chains }
 }
 
 fn positions_in(roots: [Root]) -> Map<Int, Int> {
@@ -271,39 +272,39 @@ fn ballots_in(all: [Cause]) -> Map<Text, List<Int>> {
 
 // Returns, for each cause, how many people voted for it or for one that it drives. It follows all
 // of a person's votes back at once, so they can't be counted twice.
-fn count_backers(links: Chains, ballots: [List<Int>]) -> List<Int> {
-  claim result.size == links.size
-  claim every cause, count in result { count == backers_of(cause, links.links, ballots) }
+fn count_backers(chains: Chains, ballots: [List<Int>]) -> List<Int> {
+  claim result.size == chains.size
+  claim every cause, count in result { count == backers_of(cause, chains.links, ballots) }
 
-  var counts = List.filled(links.size, 0)
+  var counts = List.filled(chains.size, 0)
   for at, ballot in ballots {
     // The counts are those of the people so far.
     invariant every cause, count in counts {
-      count == backers_of(cause, links.links, ballots[..at])
+      count == backers_of(cause, chains.links, ballots[..at])
     }
 
-    for cause, is_backed in links.behind(ballot) { counts[cause] += Int(is_backed) }
+    for cause, is_backed in chains.behind(ballot) { counts[cause] += Int(is_backed) }
   }
 
   counts
 }
 
 // Returns, for each cause, the positions of the headings that it drives, in order.
-fn driven_headings(links: Chains, entries: [Entry], by_key: Map<Text, Cause>) -> List<List<Int>> {
-  claim result.size == links.size
+fn driven_headings(chains: Chains, entries: [Entry], by_key: Map<Text, Cause>) -> List<List<Int>> {
+  claim result.size == chains.size
   claim every cause, driven in result {
-    are_headings_of(driven, cause, links.links, entries.size, entries, by_key)
+    are_headings_of(driven, cause, chains.links, entries.size, entries, by_key)
   }
 
-  var headings = List.filled(links.size, List<Int>())
+  var headings = List.filled(chains.size, List<Int>())
   for position, entry in entries {
     invariant every cause, driven in headings {
-      are_headings_of(driven, cause, links.links, position, entries, by_key)
+      are_headings_of(driven, cause, chains.links, position, entries, by_key)
     }
 
     if entry.depth != 1 { continue }
 
-    is_behind = links.behind(causes_under(entry, entries, by_key))
+    is_behind = chains.behind(causes_under(entry, entries, by_key))
     for cause, drives in is_behind {
       if drives { headings[cause].push(position) }
     }
