@@ -2,13 +2,11 @@
 import cli
 import io
 import system
-import ./causes
 import ./outline
 import ./picture
 import ./ranking { Top }
 import ./report
 import ./saving
-import ./tracing
 
 // Draws a meeting's notes as a fishbone diagram, in SVG.
 //
@@ -62,11 +60,8 @@ fn main() -> u8 {
 
   output = if options.report {
     report.write(entries, options.top)
-  } else if options.trace {
-    findings = tracing.find_roots(entries, causes.gather(entries), options.top)
-    picture.draw(entries, options.top, findings)
   } else {
-    picture.draw(entries, options.top)
+    picture.draw(entries, options.top, options.trace)
   }
 
   io.save_or_print(options.out?.path(), add => add(output)) catch e {

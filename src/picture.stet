@@ -35,11 +35,19 @@ spec fn is_card_of(
   }
 }
 
-// With `findings`, the picture also shows what tracing these entries found.
-pub fn draw(entries: [Entry], top: Top, findings: Findings? = none) -> Text {
+// A traced picture also shows the roots that tracing finds.
+pub fn draw(entries: [Entry], top: Top, is_traced: Bool = false) -> Text {
   proved require outline.is_tree(entries), outline.numbers_agree(entries)
+
+  // The findings are those for these same entries, and this same `top`.
+  spec expected = if is_traced {
+    some(tracing.find_roots(entries, causes.gather(entries), top))
+  } else {
+    none
+  }
+
   claim before Card.draw(card, bone, _) {
-    is_card_of(card, entries[bone], causes.gather(entries), top, findings)
+    is_card_of(card, entries[bone], causes.gather(entries), top, expected)
   }
 
   // Nothing that was laid out is passed over.
@@ -54,12 +62,13 @@ pub fn draw(entries: [Entry], top: Top, findings: Findings? = none) -> Text {
   claim key.draw called
   claim before key.draw(_, listed, listed_marks, _) {
     identical(listed, causes.gather(entries).values()) and every cause in listed {
-      marks.are_earned(listed_marks[cause.index], cause, listed, top, findings)
+      marks.are_earned(listed_marks[cause.index], cause, listed, top, expected)
     }
   }
 
   by_key = causes.gather(entries)
   all = by_key.values()
+  findings: Findings? = if is_traced { tracing.find_roots(entries, by_key, top) } else { none }
   all_marks = marks.assign(all, top, findings)
   entry_cards: List<Card?> = entries.map(entry => match entry.depth {
     0 => none

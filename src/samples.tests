@@ -1,9 +1,7 @@
 // Generated meetings, for the tests of several modules.
 import random
-import ./causes
 import ./outline
 import ./picture
-import ./tracing
 
 // With so few, the same words often turn up in several places.
 pub table Phrase | text: Str {
@@ -154,8 +152,5 @@ pub fn notes_from(mentions: [Mention]) -> Text {
 pub fn notes_of(meeting: [Remark]) -> Text { notes_from(short_meeting(meeting)) }
 
 pub fn picture_of(notes: Str, top: Int, is_traced: Bool) -> Text {
-  entries = outline.parse(notes)
-  if not is_traced { return picture.draw(entries, top) }
-
-  picture.draw(entries, top, tracing.find_roots(entries, causes.gather(entries), top))
+  picture.draw(outline.parse(notes), top, is_traced)
 }
