@@ -16,7 +16,7 @@ pub fn Cause.votes(self) -> Int { @voters.size }
 
 pub fn Cause.recurs(self) -> Bool { @places > 1 }
 
-pub fn Cause.is_shared_root(self) -> Bool { not @has_deeper_cause and @headings.size > 1 }
+pub fn Cause.headings_in_order(self) -> List<Int> { @headings.keys().sorted() }
 
 // The most votes come first, and ties keep their order.
 pub fn by_support(all: [Cause]) -> List<Cause> { all.sorted_by(cause => -cause.votes()) }
@@ -88,8 +88,8 @@ pub fn gather(entries: [Entry]) -> Map<Text, Cause> {
   }
 
   claim every key, cause in result {
-    cause.is_shared_root()
-      == (is_never_explained(entries, key) and is_under_several_headings(entries, key))
+    cause.has_deeper_cause == not is_never_explained(entries, key)
+      and (cause.headings.size > 1) == is_under_several_headings(entries, key)
   }
 
   var causes = in_order(numbering.assign(entries))

@@ -43,23 +43,6 @@ test votes_for_x {
   "Late\nA\n x [Ana]\n  y [Bo, Cy]"        => 1
 }
 
-// Says whether x recurs, and whether it's a shared root.
-fn marks_of_x(notes: Str) -> (Bool, Bool) {
-  x = causes_in(notes)["x"]
-  (x.recurs(), x.is_shared_root())
-}
-
-test marks_of_x {
-  "Late\nA\n x"                    => (false, false)
-  "Late\nA\n x\nB\n y\n  x"        => (true, true)
-  "Late\nA\n x\n y\n  x"           => (true, false)
-  "Late\nA\n x\nB\na\n y\n  x"     => (true, false)
-  "Late\nA\n x\nB\n x\nC\n x\n  y" => (true, false)
-  "Late\nA\n x\n  y\nB\n x\nC\n x" => (true, false)
-  "Late\nA\n y\n  x\nB\n y"        => (false, false)
-  "Late\nA\n x\n  y\n   x\nB\n x"  => (true, false)
-}
-
 fn votes_and_gold(notes: Str) -> Map<Text, (Int, Bool)> {
   all = causes_in(notes).values()
   is_best = ranking.in_top(all.map(cause => cause.votes()), 3)

@@ -45,22 +45,21 @@ fn columns(
   var best = List<Row>(), roots = List<Row>(), repeats = List<Row>()
   for cause in causes.by_support(all) {
     row = Row { cause, marks: all_marks[cause.index], detail: "" }
-    headings = listed(cause.headings.keys().sorted(), entries)
     if row.marks.is_best {
       best.push(Row { ..row, detail: cause.votes().with_noun("vote", "votes") })
     }
 
     match row.marks.recurrence {
       :once => {}
-      :repeated => repeats.push(Row { ..row, detail: "{cause.places} places, under {headings}" })
-      :shared_root(_) => {
-        detail = if findings is some(traced) and traced.root_of(cause.index) is some(root) {
-          "Drives {listed(root.headings, entries)}"
-        } else {
-          "Under {headings}"
-        }
-
-        roots.push(Row { ..row, detail })
+      :repeated => {
+        headings = listed(cause.headings_in_order(), entries)
+        repeats.push(Row { ..row, detail: "{cause.places} places, under {headings}" })
+      }
+      :shared_root(_, :written_under(headings)) => {
+        roots.push(Row { ..row, detail: "Under {listed(headings, entries)}" })
+      }
+      :shared_root(_, :drives(headings)) => {
+        roots.push(Row { ..row, detail: "Drives {listed(headings, entries)}" })
       }
     }
   }
@@ -71,7 +70,7 @@ fn columns(
     Column { title: "Best supported", sample: Marks { is_best: true }, rows: best },
     Column {
       title: "Root causes under several headings",
-      sample: Marks { recurrence: :shared_root(ink) },
+      sample: Marks { recurrence: :shared_root(ink, Frozen.of(:drives([]))) },
       rows: roots,
     },
     Column {

@@ -17,7 +17,11 @@ pub const star_width = 18
 // Each shared root takes the next color, so that its places are easy to match by eye.
 const root_colors: List<Text> = ["#c2185b", "#00796b", "#6a3fb5", "#1565c0", "#4b7a12", "#a33b00"]
 
-pub type Recurrence = once | repeated | shared_root(color: Text)
+// How a root comes to be shared, and the positions of the headings that share it, in order.
+pub type Spread = written_under(List<Int>) | drives(List<Int>)
+
+// Each of a cause's cards has a copy of its marks, so they share one list of headings.
+pub type Recurrence = once | repeated | shared_root(color: Text, spread: Frozen<Spread>)
 
 pub data Marks { is_best: Bool = false, recurrence: Recurrence = :once, has_star: Bool = false }
 
@@ -26,7 +30,7 @@ spec fn earns_diamond(cause: Cause, findings: Findings?) -> Bool {
   if findings is some(traced) {
     traced.root_of(cause.index) is some(root) and not root.is_circle and root.headings.size >= 2
   } else {
-    cause.is_shared_root()
+    not cause.has_deeper_cause and cause.headings.size >= 2
   }
 }
 
@@ -43,7 +47,7 @@ pub spec fn are_earned(
   findings: Findings?,
 ) -> Bool {
   marks.is_best == (cause.votes() > 0 and all.count(other => other.votes() > cause.votes()) < top)
-    and (marks.recurrence is :shared_root(_)) == earns_diamond(cause, findings)
+    and (marks.recurrence is :shared_root(_, _)) == earns_diamond(cause, findings)
     and (marks.recurrence is :repeated) == (cause.recurs() and not earns_diamond(cause, findings))
     and marks.has_star == earns_star(cause, findings)
 }
@@ -52,10 +56,18 @@ spec fn shared_roots_in(all: [Cause], findings: Findings?) -> Int {
   all.count(cause => earns_diamond(cause, findings))
 }
 
-fn is_shared_root(cause: Cause, findings: Findings?) -> Bool {
-  traced = findings else return cause.is_shared_root()
-  root = traced.root_of(cause.index) else return false
-  not root.is_circle and root.headings.size > 1
+// Returns none unless the cause is a root that several headings share.
+fn spread_of(cause: Cause, findings: Findings?) -> Spread? {
+  if findings is some(traced) {
+    root = try traced.root_of(cause.index)
+    if root.is_circle or root.headings.size < 2 { return none }
+
+    :drives(root.headings)
+  } else {
+    if cause.has_deeper_cause or cause.headings.size < 2 { return none }
+
+    :written_under(cause.headings_in_order())
+  }
 }
 
 // Returns the marks of each cause, in the same order. Only a traced picture has `findings`.
@@ -66,7 +78,9 @@ pub fn assign(all: [Cause], top: Top, findings: Findings?) -> List<Marks> {
   // Two shared roots have the same color only if they're six or more apart in turn.
   claim every j in 0..all.size {
     every i in 0..j {
-      if earns_diamond(all[i], findings) and result[i].recurrence == result[j].recurrence {
+      if result[i].recurrence is :shared_root(color, _)
+          and result[j].recurrence is :shared_root(other, _)
+          and color == other {
         shared_roots_in(all[i..j], findings) >= 6
       }
     }
@@ -78,14 +92,14 @@ pub fn assign(all: [Cause], top: Top, findings: Findings?) -> List<Marks> {
     invariant marks.size == index and roots == shared_roots_in(all[..index], findings)
     invariant every i in 0..index { are_earned(marks[i], all[i], all, top, findings) }
     invariant every i in 0..index {
-      if marks[i].recurrence is :shared_root(color) {
+      if marks[i].recurrence is :shared_root(color, _) {
         color == root_colors[shared_roots_in(all[..i], findings) % 6]
       }
     }
 
     var recurrence: Recurrence = if cause.recurs() { :repeated } else { :once }
-    if is_shared_root(cause, findings) {
-      recurrence = :shared_root(root_colors[roots % root_colors.size])
+    if spread_of(cause, findings) is some(spread) {
+      recurrence = :shared_root(root_colors[roots % root_colors.size], Frozen.of(spread))
       roots += 1
     }
 
@@ -102,7 +116,7 @@ pub fn Marks.draw_shape(self, corners: [Point]) -> Html {
   (stroke, thickness, dashes) = match @recurrence {
     :once => (if @is_best { "#b98900" } else { "#9db4c6" }, 1, "none")
     :repeated => (repeated_color, 2, "5 4")
-    :shared_root(color) => (color[..], 3, "none")
+    :shared_root(color, _) => (color[..], 3, "none")
   }
 
   """
@@ -134,7 +148,7 @@ pub fn Marks.draw_star(self, middle: Point) -> Html {
 
 pub fn Marks.badge_width(self, number: Int) -> Int {
   digits = figure_font.line("{number}").width
-  if @recurrence is :shared_root(_) { max(digits + 14, 24) } else { max(digits + 6, 20) }
+  if @recurrence is :shared_root(_, _) { max(digits + 14, 24) } else { max(digits + 6, 20) }
 }
 
 // A shared root's number is in a diamond. `left` is the middle of the badge's left edge.
@@ -144,10 +158,10 @@ pub fn Marks.draw_badge(self, number: Int, left: Point) -> Html {
   (fill, color) = match @recurrence {
     :once => (if @is_best { "#fff3cc" } else { "#e2ebf2" }, ink)
     :repeated => (repeated_color, paper)
-    :shared_root(color) => (color[..], paper)
+    :shared_root(color, _) => (color[..], paper)
   }
 
-  shape: Html = if @recurrence is :shared_root(_) {
+  shape: Html = if @recurrence is :shared_root(_, _) {
     "<path d=\"M{left.x},{y} l12,-12 h{width - 24.0} l12,12 l-12,12 h{24.0 - width}Z\" fill=\"{fill}\"/>"
   } else {
     "<rect x=\"{left.x}\" y=\"{y - 10.0}\" width=\"{width}\" height=\"20\" rx=\"10\" fill=\"{fill}\"/>"
