@@ -103,7 +103,7 @@ pub fn gather(entries: [Entry]) -> Map<Text, Cause> {
     invariant every index, cause in causes.values() { cause.index == index }
     invariant every key, cause in causes { sums_up(cause, key, entries[..at]) }
 
-    if entry.depth < 2 { continue }
+    if not entry.is_cause() { continue }
 
     edit cause = causes[entry.key]
     if cause.places == 0 { cause.text = entry.text }

@@ -88,8 +88,8 @@ fn parts_of(word: Str) -> List<Str> {
   for next in unicode.graphemes(word) {
     part = word[start..end]
     follows_hyphen = previous is "-" | "\u{2010}"
-      and is_letter_or_digit(next)
-      and unicode.graphemes(part).any(is_letter_or_digit)
+      and has_letter_or_digit(next)
+      and unicode.graphemes(part).any(has_letter_or_digit)
     if part != "" and (follows_hyphen or is_unspaced(previous) or is_unspaced(next)) {
       parts.push(part)
       start = end
@@ -105,11 +105,11 @@ fn parts_of(word: Str) -> List<Str> {
 // Punctuation is counted apart, so that a comma or quotes don't get a word cut.
 fn is_too_long(part: Str) -> Bool {
   seen = unicode.graphemes(part).filter(text => not text.chars.all(unicode.is_default_ignorable))
-  letters = seen.count(is_letter_or_digit)
+  letters = seen.count(has_letter_or_digit)
   max(letters, seen.size - letters) > longest_whole_word
 }
 
-fn is_letter_or_digit(grapheme: Str) -> Bool {
+fn has_letter_or_digit(grapheme: Str) -> Bool {
   grapheme.chars.any(c => unicode.is_letter(c) or unicode.is_digit(c))
 }
 

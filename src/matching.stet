@@ -19,13 +19,13 @@ pub fn plain_spelling(text: Str) -> Text {
   without_final_stops(unicode.words(plain).join(" "))
 }
 
-// A gap counts only between two letters or digits. An accent goes with the character that it's on.
+// A gap counts only between letters or numerals. An accent goes with the character that it's on.
 fn without_spare_gaps(text: Str) -> Text {
   var closed = "", follows_letter = false
   for word in unicode.words(text) {
     for at, c in word.char_list() {
-      if at == 0 and follows_letter and is_letter_or_digit(c) { closed.push(' ') }
-      if not is_accent_or_vowel_sign(c) { follows_letter = is_letter_or_digit(c) }
+      if at == 0 and follows_letter and is_letter_or_numeral(c) { closed.push(' ') }
+      if not is_accent_or_vowel_sign(c) { follows_letter = is_letter_or_numeral(c) }
       closed.push_char(c)
     }
   }
@@ -33,7 +33,8 @@ fn without_spare_gaps(text: Str) -> Text {
   closed
 }
 
-fn is_letter_or_digit(c: Char) -> Bool {
+// Unlike `unicode.is_digit`, this counts numerals such as "½" and "Ⅳ".
+fn is_letter_or_numeral(c: Char) -> Bool {
   unicode.is_letter(c) or is_any_digit(c) or unicode.category(c) is :letter_number
 }
 

@@ -75,7 +75,7 @@ pub fn assign(entries: [Entry]) -> Map<Text, Int> {
     invariant every key, number in numbers { written.has(key) or number < next }
     invariant are_in_turn(numbers, entries, at)
 
-    if entry.depth < 2 or numbers.has(entry.key) { continue }
+    if not entry.is_cause() or numbers.has(entry.key) { continue }
 
     spec start = next
     while taken.has(next) {

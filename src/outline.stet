@@ -17,6 +17,10 @@ pub data Entry {
   children: List<Int> = [],
 }
 
+pub fn Entry.is_heading(self) -> Bool { @depth == 1 }
+
+pub fn Entry.is_cause(self) -> Bool { @depth >= 2 }
+
 // An entry that later lines may still be indented under.
 data OpenEntry { indent: Text, position: Int }
 

@@ -226,7 +226,7 @@ fn links_in(entries: [Entry], by_key: Map<Text, Cause>) -> List<Link> {
       }
     }
 
-    if entry.depth < 2 { continue }
+    if not entry.is_cause() { continue }
 
     explained = by_key[entry.key].index
     links.append(causes_under(entry, entries, by_key).map(cause => (cause, explained)))
@@ -302,7 +302,7 @@ fn driven_headings(chains: Chains, entries: [Entry], by_key: Map<Text, Cause>) -
       are_headings_of(driven, cause, chains.links, position, entries, by_key)
     }
 
-    if entry.depth != 1 { continue }
+    if not entry.is_heading() { continue }
 
     is_behind = chains.behind(causes_under(entry, entries, by_key))
     for cause, drives in is_behind {
