@@ -12,6 +12,8 @@ const heading_font = Font { size: 17, is_bold: true }
 const padding = 11
 const spacing = 8
 const vote_color = "#9c4206"
+const dot_radius = 4
+const dot_room = 2 * dot_radius + 3  // From the dot's left edge to the count of votes.
 
 pub type Card = heading(Paragraph) | cause(Paragraph, Tags)
 
@@ -85,7 +87,7 @@ fn right_of(point: Point, distance: Int) -> Point { Point { ..point, x: point.x 
 fn Tags.number_width(self) -> Int { @marks.badge_width(@number) }
 
 fn Tags.votes_width(self) -> Int {
-  if @votes is some(votes) { spacing + 11 + votes.width } else { 0 }
+  if @votes is some(votes) { spacing + dot_room + votes.width } else { 0 }
 }
 
 fn Tags.star_width(self) -> Int {
@@ -96,7 +98,7 @@ fn Tags.star_width(self) -> Int {
 fn Tags.draw_votes(self, left: Point) -> Html {
   votes = @votes else return ""
   """
-    <circle cx="{left.x + 4.0}" cy="{left.y}" r="4" fill="{vote_color}"/>
-    {canvas.text(votes, figure_font, right_of(left, 11), vote_color)}
+    <circle cx="{left.x + F64(dot_radius)}" cy="{left.y}" r="{dot_radius}" fill="{vote_color}"/>
+    {canvas.text(votes, figure_font, right_of(left, dot_room), vote_color)}
     """
 }

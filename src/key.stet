@@ -1,6 +1,6 @@
 // The key below the fish, which explains each highlight and lists the causes that have it.
 import markup
-import ./canvas { Point, ink }
+import ./canvas { Point, ink, paper }
 import ./causes { Cause }
 import ./direction
 import ./lettering { Font, Paragraph }
@@ -9,7 +9,17 @@ import ./outline { Entry }
 import ./tracing { Findings }
 
 const text_width = 320  // A column is wider if a word needs that.
-const column_margins = 80
+
+// From a column's left edge to the middle of its badges, and to the start of its words.
+const badge_middle = 20.0
+const words_left = 52
+
+// Every column ends with this gap, so the last one's is also the panel's padding on the right.
+const column_gap = 28
+
+// The panel's padding on its other sides. On the left, a long number's badge reaches into it.
+pub const padding = 20
+
 const title_font = Font { size: 16, is_bold: true }
 const cause_font = Font { size: 14 }
 const detail_font = Font { size: 12 }
@@ -18,7 +28,7 @@ data Row { cause: Cause, marks: Marks, detail: Text }
 
 data Column { title: Text, sample: Marks, rows: List<Row> }
 
-// It's drawn with its top left corner at the origin.
+// The columns, with their top left corner at the origin.
 pub data Key { html: Html, width: Int, height: Int }
 
 // `all_marks` has an item for each cause in `all`. A highlight that no cause has is left out.
@@ -34,6 +44,16 @@ pub fn draw(entries: [Entry], all: [Cause], all_marks: [Marks], findings: Findin
   }
 
   key
+}
+
+// Puts the columns' top left corner at this place on the page, with a panel around them.
+pub fn Key.on_panel(self, left: Int, top: Int) -> Html {
+  """
+    <g id="key" transform="translate({left} {top})">
+    <rect x="{-padding}" y="{-padding}" width="{padding + @width}" height="{@height + 2 * padding}" rx="12" fill="{paper}" stroke="#d3e0ea"/>
+    {@html}</g>
+
+    """
 }
 
 fn columns(
@@ -104,16 +124,17 @@ fn listed(headings: [Int], entries: [Entry]) -> Text {
 
 // Returns its width and its height too.
 fn Column.draw(self, left: F64) -> (Html, Int, Int) {
+  words_x = left + F64(words_left)
   sample = [(0.0, 0.0), (28.0, 0.0), (38.0, 20.0), (10.0, 20.0)]
   var html = @sample.draw_shape(sample.map(((x, y)) => Point { x: left + x, y })), bottom = 24
   html.add(@sample.draw_star(Point { x: left + 19.0, y: 10.0 }))
-  html.add(canvas.text(title_font.line(@title), title_font, Point { x: left + 52.0, y: 10.0 }, ink))
+  html.add(canvas.text(title_font.line(@title), title_font, Point { x: words_x, y: 10.0 }, ink))
 
   // Thousands of roots can drive the same long list of headings, so a detail is only wrapped once.
   var details = Map<Text, Paragraph>(), widest = text_width
   for row in @rows {
     top = bottom + 12
-    badge_left = left + 20.0 - F64(row.marks.badge_width(row.cause.number)) / 2.0
+    badge_left = left + badge_middle - F64(row.marks.badge_width(row.cause.number)) / 2.0
     html.add(row.marks.draw_badge(row.cause.number, Point { x: badge_left, y: F64(top + 14) }))
     bottom = top
     detail = details.get_or_insert_by(row.detail, () => detail_font.wrap(row.detail, text_width))
@@ -121,12 +142,12 @@ fn Column.draw(self, left: F64) -> (Html, Int, Int) {
       (cause_font.wrap(row.cause.text, text_width), ink),
       (detail, "#4c657c"),
     ] {
-      start = Point { x: left + 52.0, y: F64(bottom) + F64(words.height()) / 2.0 }
+      start = Point { x: words_x, y: F64(bottom) + F64(words.height()) / 2.0 }
       html.add(canvas.paragraph(words, start, 0.0, color))
       bottom += words.height()
       widest = max(widest, words.width())
     }
   }
 
-  (html, widest + column_margins, bottom)
+  (html, words_left + widest + column_gap, bottom)
 }

@@ -12,7 +12,11 @@ pub const figure_font = Font { size: 11, is_bold: true }
 const best_fill = "#ffd866"
 const repeated_color = "#46708f"
 const star_color = "#c62828"
-pub const star_width = 18
+pub const star_width = 18  // The width that `star_corners` span.
+
+// A badge is a pill or a diamond, which stretches in the middle to hold its number.
+const pill_radius = 10
+const diamond_radius = 12
 
 // Each shared root takes the next color, so that its places are easy to match by eye.
 const root_colors: List<Text> = ["#c2185b", "#00796b", "#6a3fb5", "#1565c0", "#4b7a12", "#a33b00"]
@@ -148,7 +152,11 @@ pub fn Marks.draw_star(self, middle: Point) -> Html {
 
 pub fn Marks.badge_width(self, number: Int) -> Int {
   digits = figure_font.line("{number}").width
-  if @recurrence is :shared_root(_, _) { max(digits + 14, 24) } else { max(digits + 6, 20) }
+  if @recurrence is :shared_root(_, _) {
+    max(digits + 14, 2 * diamond_radius)
+  } else {
+    max(digits + 6, 2 * pill_radius)
+  }
 }
 
 // A shared root's number is in a diamond. `left` is the middle of the badge's left edge.
@@ -162,9 +170,11 @@ pub fn Marks.draw_badge(self, number: Int, left: Point) -> Html {
   }
 
   shape: Html = if @recurrence is :shared_root(_, _) {
-    "<path d=\"M{left.x},{y} l12,-12 h{width - 24.0} l12,12 l-12,12 h{24.0 - width}Z\" fill=\"{fill}\"/>"
+    r = F64(diamond_radius)
+    "<path d=\"M{left.x},{y} l{r},{-r} h{width - 2.0 * r} l{r},{r} l{-r},{r} h{2.0 * r - width}Z\" fill=\"{fill}\"/>"
   } else {
-    "<rect x=\"{left.x}\" y=\"{y - 10.0}\" width=\"{width}\" height=\"20\" rx=\"10\" fill=\"{fill}\"/>"
+    r = F64(pill_radius)
+    "<rect x=\"{left.x}\" y=\"{y - r}\" width=\"{width}\" height=\"{2.0 * r}\" rx=\"{r}\" fill=\"{fill}\"/>"
   }
 
   "{shape}\n{canvas.centered_text(figure_font.line("{number}"), figure_font, Point { x, y }, color)}"

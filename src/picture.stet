@@ -1,7 +1,7 @@
 // Puts the whole SVG together.
 import markup
 import ./anatomy { Head }
-import ./canvas { Point, ink, paper }
+import ./canvas { Point, ink }
 import ./cards { Card }
 import ./causes { Cause }
 import ./key
@@ -111,16 +111,12 @@ pub fn draw(entries: [Entry], top: Top, is_traced: Bool = false) -> Text {
 fn add_key(legend: key.Key, edit body: Html, edit bounds: Bounds) {
   if legend.width == 0 { return }
 
-  (left, top) = ((bounds.left + bounds.right - legend.width) / 2, bounds.bottom + margin + 20)
-  body.add("""
-    <g id="key" transform="translate({left} {top})">
-    <rect x="-20" y="-20" width="{legend.width + 20}" height="{legend.height + 40}" rx="12" fill="{paper}" stroke="#d3e0ea"/>
-    {legend.html}</g>
-
-    """)
-  bounds.left = min(bounds.left, left - 20)
+  left = (bounds.left + bounds.right - legend.width) / 2
+  top = bounds.bottom + margin + key.padding
+  body.add(legend.on_panel(left, top))
+  bounds.left = min(bounds.left, left - key.padding)
   bounds.right = max(bounds.right, left + legend.width)
-  bounds.bottom = top + legend.height + 20
+  bounds.bottom = top + legend.height + key.padding
 }
 
 fn draw_line(piece: Piece, depth: Int) -> Html {
