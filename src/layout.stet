@@ -50,8 +50,7 @@ pub fn lay_out(entries: [Entry], extents: [Extent]) -> List<Piece> {
     (piece.bone == 0 and piece.role is :line(_)) or packing.is_held(piece, result)
   }
 
-  claim is_complete(entries, result, 0)
-  claim every piece in result { is_complete(entries, result, piece.bone) }
+  claim every bone in 0..entries.size { is_complete(entries, result, bone) }
 
   // The spine explains nothing, so it names itself as its parent.
   claim every piece in result {
@@ -59,7 +58,6 @@ pub fn lay_out(entries: [Entry], extents: [Extent]) -> List<Piece> {
   }
 
   claim every piece in result { has_its_shape(entries, extents, piece, 0) }
-  claim every bone in 0..entries.size { is_complete(entries, result, bone) }
 
   pieces = grow(entries, extents, 0).outline(0)
   prove every bone in 0..entries.size { is_complete(entries, pieces, bone) } by {
