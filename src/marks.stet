@@ -161,8 +161,8 @@ pub fn Marks.badge_width(self, number: Int) -> Int {
 
 // A shared root's number is in a diamond. `left` is the middle of the badge's left edge.
 pub fn Marks.draw_badge(self, number: Int, left: Point) -> Html {
-  width = F64(@badge_width(number))
-  (x, y) = (left.x + width / 2.0, left.y)
+  width = @badge_width(number)
+  (x, y) = (left.x + F64(width) / 2.0, left.y)
   (fill, color) = match @recurrence {
     :once => (if @is_best { "#fff3cc" } else { "#e2ebf2" }, ink)
     :repeated => (repeated_color, paper)
@@ -170,11 +170,11 @@ pub fn Marks.draw_badge(self, number: Int, left: Point) -> Html {
   }
 
   shape: Html = if @recurrence is :shared_root(_, _) {
-    r = F64(diamond_radius)
-    "<path d=\"M{left.x},{y} l{r},{-r} h{width - 2.0 * r} l{r},{r} l{-r},{r} h{2.0 * r - width}Z\" fill=\"{fill}\"/>"
+    r = diamond_radius
+    "<path d=\"M{left.x},{y} l{r},-{r} h{width - 2 * r} l{r},{r} l-{r},{r} h{2 * r - width}Z\" fill=\"{fill}\"/>"
   } else {
-    r = F64(pill_radius)
-    "<rect x=\"{left.x}\" y=\"{y - r}\" width=\"{width}\" height=\"{2.0 * r}\" rx=\"{r}\" fill=\"{fill}\"/>"
+    r = pill_radius
+    "<rect x=\"{left.x}\" y=\"{y - F64(r)}\" width=\"{width}\" height=\"{2 * r}\" rx=\"{r}\" fill=\"{fill}\"/>"
   }
 
   "{shape}\n{canvas.centered_text(figure_font.line("{number}"), figure_font, Point { x, y }, color)}"
