@@ -6,8 +6,8 @@ import ./samples {
   short_meeting, sparse_meeting, text_of,
 }
 import ./viewer {
-  badge_figures, card_figure, group, line_figure, page_figure, path_figure, rect_figure, rejoined,
-  text_figures, touches, unbroken, words_in,
+  all_between, badge_figures, card_figure, group, line_figure, look_of, number_in, page_figure,
+  path_figure, rect_figure, rejoined, text_figures, touches, unbroken, words_in,
 }
 
 fn expect_the_key_in_its_place(notes: Str, is_traced: Bool = false) {
@@ -70,6 +70,26 @@ test "every column grows to hold words of up to 30 characters" (
       + "Other causes that recur 2 y {x} 2 places, under {a} · B"
   )
   expect_the_key_in_its_place(notes, is_traced: true)
+}
+
+test "the key lists the highlighted causes, with the most votes first" {
+  svg = picture_of("Late\nA\n x [Ana]\n y [Ana, Bo]\n  z\nB\n x\n w\n  y")
+  expect words_in(group(svg, "key"))
+    == "Best supported 2 y 2 votes 1 x 1 vote "
+      + "Root causes under several headings 1 x Under A · B "
+      + "Other causes that recur 2 y 2 places, under A · B"
+}
+
+test "each sample in the key looks like the cards that its column lists" {
+  key_markup = group(picture_of("Late\nA\n x [Ana]\n y\n  z\nB\n x\n y"), "key")
+  samples_drawn = all_between(key_markup, "<polygon", "/>")
+  expect samples_drawn.map(sample => (look_of(sample), number_in(sample, "stroke-width")))
+    == [("gold", 1.0), ("", 3.0), ("dashed", 2.0)]
+}
+
+test "the key leaves out what isn't in the picture" {
+  expect words_in(group(picture_of("Late\nA\n x [Ana]"), "key")) == "Best supported 1 x 1 vote"
+  expect not picture_of("Late\nA\n x").contains("id=\"key\"")
 }
 
 test "a traced key starts with the roots to fix first, under the only star in it" {

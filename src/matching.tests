@@ -1,8 +1,9 @@
 // Which wordings name the same heading, cause or voter, in whole notes.
 import ./outline { parse }
 import ./reading { meaning }
-import ./samples { Meeting, notes_from, short_meeting }
+import ./samples { Meeting, notes_from, picture_of, report_on, short_meeting }
 import ./styles { Gap, Stops }
+import ./viewer { cards_in, group, words_in }
 
 test "invisible characters and the style of an apostrophe don't make a new cause or voter" {
   entries =
@@ -20,6 +21,27 @@ test "every style of apostrophe names the same heading, cause and voter" {
 test "a voter's apostrophe is made plain even if it's inside another character" {
   (written, plain) = each(("\u{149}", "'n"), ("\u{1fef}", "'"), ("\u{1ffd}", "'"))
   expect parse("Late\nA\n b [A{written}]")[2].voters == ["a{plain}"]
+}
+
+test "a full stop doesn't split a cause" {
+  svg = picture_of("Late\nStaff\n  Hiring freeze. [Ana]\nSystems\n  Hiring freeze [Bo]\n")
+  expect cards_in(svg) == ["Staff", "1 Hiring freeze. 2", "Systems", "1 Hiring freeze 2"]
+  expect words_in(group(svg, "key"))
+    == "Best supported 1 Hiring freeze. 2 votes "
+      + "Root causes under several headings 1 Hiring freeze. Under Staff · Systems"
+}
+
+test "a full stop doesn't split a heading or a voter, but a question mark makes another cause" {
+  notes = "Late\nStaff\n  Hiring freeze. [Ana B.]\n  Hiring freeze? [Cy]\n"
+    + "Systems\n  Hiring freeze. [Bo]\nStaff.\n  Hiring freeze [Ana B]\n"
+  expect cards_in(picture_of(notes, 1))
+    == ["Staff", "1 Hiring freeze. 2", "2 Hiring freeze? 1", "Systems", "1 Hiring freeze. 2"]
+}
+
+test "curly quotes and dashes don't split a cause or a voter" {
+  first = "Late\nStaff\n  No \"fast-track\" desk [Jean-Luc]\n"
+  expect picture_of("{first}  No “fast–track” desk [Jean\u{2011}Luc, Bo]\n")
+    == picture_of("{first}  No \"fast-track\" desk [Bo]\n")
 }
 
 table Quote | text: Str {
@@ -63,6 +85,34 @@ test "other punctuation tells two wordings apart, and so does a full stop before
   wordings =
     ["ab", "a.b", ".ab", "ab.?"] + signs.flat_map(sign => ["ab{sign}", "a{sign}b", "{sign}ab"])
   expect parse("Late\nA\n {wordings.join("\n ")}")[2..].map(entry => entry.text) == wordings
+}
+
+test "spacing around punctuation doesn't split a heading, a cause or a voter" {
+  notes = """
+    Late
+    IT / post
+      Scan / print fails [J.R. Okoro, J. R. Okoro]
+      Back log [Jo Ann, Joann]
+    Staff
+      Scan/print fails [J.R.Okoro]
+    IT/post
+      Backlog
+    """
+  expect report_on(notes, 3) == """
+    Late
+
+    Fix first
+    1. #2 Back log [2 backers; drives IT / post]
+    2. #1 Scan / print fails [1 backer; drives IT / post · Staff]
+
+    Other roots
+    3. #3 Backlog [0 backers; drives IT / post]
+
+    Best supported
+    #2 Back log [2 votes; a root]
+    #1 Scan / print fails [1 vote; a root]
+
+    """
 }
 
 table Symbol   | text: Str         | is_letter_or_digit: Bool {

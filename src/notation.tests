@@ -1,8 +1,9 @@
 // How a line is read, in whole notes.
 import ./outline { parse }
 import ./reading { meaning, refusal, shape }
-import ./samples { Meeting, notes_from, notes_of, short_meeting }
+import ./samples { Meeting, notes_from, notes_of, picture_of, report_on, short_meeting }
 import ./styles { Gap, ListMark, Stops, Style, bullets, notes_in, words_from }
+import ./viewer { cards_in, group, look_of }
 
 // The claims on `parse` start from what each line says, and would allow it to refuse any notes.
 test "notes are accepted in any style, and mean the same" (meeting: Meeting, style: Style) {
@@ -30,6 +31,27 @@ test "any other line break is refused, unless the line ends there anyway" {
 }
 
 // List marks.
+
+test "a pasted list draws the same picture as plain notes" {
+  pasted = "Late\nStaff\n  ● Too few officers\n    ○ Hiring freeze [Ana]\n"
+    + "Systems\n  ● Hiring freeze [Ana, Bo]\n"
+  svg = picture_of(pasted)
+  expect cards_in(svg)
+    == ["Staff", "1 Too few officers", "2 Hiring freeze 2", "Systems", "2 Hiring freeze 2"]
+  expect look_of(group(svg, "card-3")) == "gold diamond"
+  expect svg == picture_of(pasted.replace("● ", "").replace("○ ", ""))
+}
+
+test "a numbered list loses its labels, and keeps the words that only look like them" {
+  svg = picture_of(
+    "Late\n1. Staff\n  a) 1.5 hour queue\n    iv.\tJ. Smith is away\n  - 3. Mai\n"
+      + "12) Systems\n  2.1. J. Smith is away\n  2019 guidance\n"
+  )
+  expect cards_in(svg) == [
+    "Staff", "1 1.5 hour queue", "2 J. Smith is away", "3 3. Mai",
+    "Systems", "2 J. Smith is away", "4 2019 guidance",
+  ]
+}
 
 test "only one mark comes off a line, even the problem's" (first: ListMark, second: ListMark) {
   words = "{second.text()} Mai"
@@ -191,4 +213,78 @@ test "a number out of range, or with no words, is refused" {
   number = each("0", "000", "1000000", "01000000", "18446744073709551617", "9".repeat(400))
   expect refusal("Late\nA\n b\n #{number} c{voters}") == (4, :bad_number)
   expect refusal("Late\nA\n\n b\n  #5{each("", " .", " \u{200b}")}{voters}") == (5, :no_text)
+}
+
+test "a number comes after a list mark, and loses its leading zeros" {
+  notes = "Late\nStaff\n  - #007 Hiring freeze [Ana]\n  2. #999999\tNo training\n"
+    + "Systems\n  a) #7 hiring freeze. [Ana, Bo]\n  Old scanners\n"
+  expect report_on(notes, 3) == """
+    Late
+
+    Fix first
+    1. #7 Hiring freeze [2 backers; drives Staff · Systems]
+
+    Other roots
+    2. #1 Old scanners [0 backers; drives Systems]
+    2. #999999 No training [0 backers; drives Staff]
+
+    Best supported
+    #7 Hiring freeze [2 votes; a root]
+
+    """
+}
+
+test "any other # stays in the words" {
+  notes = """
+    #1 complaint is delay
+    #2 Staff
+      #1st floor is shut
+      # 5 is shut
+      Desk #4 is shut
+      #50 #3 window is shut
+    """
+  expect report_on(notes, 3) == """
+    #1 complaint is delay
+
+    Other roots
+    1. #1 #1st floor is shut [0 backers; drives #2 Staff]
+    1. #2 # 5 is shut [0 backers; drives #2 Staff]
+    1. #3 Desk #4 is shut [0 backers; drives #2 Staff]
+    1. #50 #3 window is shut [0 backers; drives #2 Staff]
+
+    """
+}
+
+test "punctuation after a written number doesn't split its cause" {
+  notes = """
+    Late
+    Staff
+      #12: Hiring freeze [Ana]
+      - #2 – Rework
+      #7 -5 degrees
+      #12.5 hours
+      #12-14 are shut
+    Systems
+      Hiring freeze [Bo]
+      #12. Hiring freeze
+      #12) hiring freeze [Cy]
+      #2- Rework [Di]
+      #2 : Rework
+    """
+  expect report_on(notes, 1) == """
+    Late
+
+    Fix first
+    1. #12 Hiring freeze [3 backers; drives Staff · Systems]
+
+    Other roots
+    2. #2 Rework [1 backer; drives Staff · Systems]
+    3. #1 #12.5 hours [0 backers; drives Staff]
+    3. #3 #12-14 are shut [0 backers; drives Staff]
+    3. #7 -5 degrees [0 backers; drives Staff]
+
+    Best supported
+    #12 Hiring freeze [3 votes; a root]
+
+    """
 }

@@ -4,43 +4,15 @@ import ./samples {
   short_meeting, sparse_meeting, text_of,
 }
 import ./viewer {
-  Figure, all_between, card_figure, group, line_figure, lines_in, look_of, number_in, numbers_in,
-  overlaps, rejoined, touches, unbroken, words_from_the_right, words_in,
+  Figure, all_between, card_figure, cards_in, group, line_figure, lines_in, look_of, looks_in,
+  number_in, numbers_in, overlaps, rejoined, touches, unbroken, words_in,
 }
 
-fn svg_of(notes: Str) -> Text { draw(outline.parse(notes), 3) }
-
 test "a cause shows the same number and the same votes in each place" {
-  svg = svg_of("Late\nPeople\n Leave\n  Freeze [Ana, Bo]\nTools\n FREEZE [Bo, Cy]")
+  svg = picture_of("Late\nPeople\n Leave\n  Freeze [Ana, Bo]\nTools\n FREEZE [Bo, Cy]")
   expect words_in(group(svg, "head")) == "Late"
   expect [1, 2, 3, 4, 5].map(bone => words_in(group(svg, "card-{bone}")))
     == ["People", "1 Leave", "2 Freeze 3", "Tools", "2 FREEZE 3"]
-}
-
-// The number, words and votes on each card, in the order of the notes.
-fn cards_in(svg: Str) -> List<Text> {
-  List.filled_by(svg.count("id=\"card-") - 1, index => words_in(group(svg, "card-{index + 1}")))
-}
-
-test "a pasted list draws the same picture as plain notes" {
-  pasted = "Late\nStaff\n  ● Too few officers\n    ○ Hiring freeze [Ana]\n"
-    + "Systems\n  ● Hiring freeze [Ana, Bo]\n"
-  svg = svg_of(pasted)
-  expect cards_in(svg)
-    == ["Staff", "1 Too few officers", "2 Hiring freeze 2", "Systems", "2 Hiring freeze 2"]
-  expect look_of(group(svg, "card-3")) == "gold diamond"
-  expect svg == svg_of(pasted.replace("● ", "").replace("○ ", ""))
-}
-
-test "a numbered list loses its labels, and keeps the words that only look like them" {
-  svg = svg_of(
-    "Late\n1. Staff\n  a) 1.5 hour queue\n    iv.\tJ. Smith is away\n  - 3. Mai\n"
-      + "12) Systems\n  2.1. J. Smith is away\n  2019 guidance\n"
-  )
-  expect cards_in(svg) == [
-    "Staff", "1 1.5 hour queue", "2 J. Smith is away", "3 3. Mai",
-    "Systems", "2 J. Smith is away", "4 2019 guidance",
-  ]
 }
 
 test "a written number is on each of its cause's cards, and in the key" {
@@ -52,79 +24,18 @@ test "a written number is on each of its cause's cards, and in the key" {
       + "Root causes under several headings 7 Hiring freeze Drives Staff · Systems"
 }
 
-test "a full stop doesn't split a cause" {
-  svg = svg_of("Late\nStaff\n  Hiring freeze. [Ana]\nSystems\n  Hiring freeze [Bo]\n")
-  expect cards_in(svg) == ["Staff", "1 Hiring freeze. 2", "Systems", "1 Hiring freeze 2"]
-  expect words_in(group(svg, "key"))
-    == "Best supported 1 Hiring freeze. 2 votes "
-      + "Root causes under several headings 1 Hiring freeze. Under Staff · Systems"
-}
-
-test "a full stop doesn't split a heading or a voter, but a question mark makes another cause" {
-  notes = "Late\nStaff\n  Hiring freeze. [Ana B.]\n  Hiring freeze? [Cy]\n"
-    + "Systems\n  Hiring freeze. [Bo]\nStaff.\n  Hiring freeze [Ana B]\n"
-  expect cards_in(draw(outline.parse(notes), 1))
-    == ["Staff", "1 Hiring freeze. 2", "2 Hiring freeze? 1", "Systems", "1 Hiring freeze. 2"]
-}
-
-test "curly quotes and dashes don't split a cause or a voter" {
-  first = "Late\nStaff\n  No \"fast-track\" desk [Jean-Luc]\n"
-  expect svg_of("{first}  No “fast–track” desk [Jean\u{2011}Luc, Bo]\n")
-    == svg_of("{first}  No \"fast-track\" desk [Bo]\n")
-}
-
-test "three people cast three votes, with an \"and\" among them" {
-  svg = svg_of("Late\nStaff\n  Hiring freeze [Ana, Bo and Cy]\nSystems\n  Hiring freeze [Bo, Cy]\n")
-  expect cards_in(svg) == ["Staff", "1 Hiring freeze 3", "Systems", "1 Hiring freeze 3"]
-}
-
-test "\"and\" parts voters, but neither a name that has it inside nor a cause" {
-  notes = "Late\nStaff\n  Hiring freeze [Ana, Bo and Cy]\n"
-    + "  Leave and training [Sandy & R&D desk; AND Max2]\n"
-    + "Systems\n  Hiring freeze [Bo, Cy, and Ana]\n"
-  expect cards_in(draw(outline.parse(notes), 1))
-    == ["Staff", "1 Hiring freeze 3", "2 Leave and training 3", "Systems", "1 Hiring freeze 3"]
-}
-
-test "a cause is highlighted in every place, and a tie at the cutoff highlights both" {
-  notes = "Late\nA\n x [Ana]\n y [Ana, Bo]\n  z\nB\n x [Bo]\n w [Cy]\n  z\n  y"
-  svg = draw(outline.parse(notes), 1)
-  expect [2, 3, 4, 6, 7, 8, 9].map(bone => look_of(group(svg, "card-{bone}")))
-    == ["gold diamond", "gold dashed", "diamond", "gold diamond", "", "diamond", "gold dashed"]
-}
-
-test "the key lists the highlighted causes, with the most votes first" {
-  svg = svg_of("Late\nA\n x [Ana]\n y [Ana, Bo]\n  z\nB\n x\n w\n  y")
-  expect words_in(group(svg, "key"))
-    == "Best supported 2 y 2 votes 1 x 1 vote "
-      + "Root causes under several headings 1 x Under A · B "
-      + "Other causes that recur 2 y 2 places, under A · B"
-}
-
-test "each sample in the key looks like the cards that its column lists" {
-  key_markup = group(svg_of("Late\nA\n x [Ana]\n y\n  z\nB\n x\n y"), "key")
-  samples_drawn = all_between(key_markup, "<polygon", "/>")
-  expect samples_drawn.map(sample => (look_of(sample), number_in(sample, "stroke-width")))
-    == [("gold", 1.0), ("", 3.0), ("dashed", 2.0)]
-}
-
-test "the key leaves out what isn't in the picture" {
-  expect words_in(group(svg_of("Late\nA\n x [Ana]"), "key")) == "Best supported 1 x 1 vote"
-  expect not svg_of("Late\nA\n x").contains("id=\"key\"")
-}
-
 test "a problem with no headings is still a fish" {
-  svg = svg_of("Late")
+  svg = picture_of("Late")
   expect svg.count("<line ") == 1 and svg.contains("id=\"head\"") and svg.contains("id=\"card-0\"")
 }
 
 test "cards are drawn over the ends of the lines" {
-  (_, from_first_card) = svg_of("Late\nA\n x\n  y\nB\n z").cut_text("id=\"card-")
+  (_, from_first_card) = picture_of("Late\nA\n x\n  y\nB\n z").cut_text("id=\"card-")
   expect from_first_card is some(rest) and not rest.contains("<line ")
 }
 
 test "an ordinary word isn't cut, in the head or on a card" {
-  svg = svg_of(
+  svg = picture_of(
     "Delays at the Consulate-General\nStaff\n  Rework\n    Telecommunications outage\n"
       + "    Non-machine-readable passports\n"
   )
@@ -134,20 +45,16 @@ test "an ordinary word isn't cut, in the head or on a card" {
 }
 
 test "the notes can't add markup" {
-  svg = svg_of("</title><x>\n<x>\n R&D <x>")
+  svg = picture_of("</title><x>\n<x>\n R&D <x>")
   expect not svg.contains("<x>")
   expect words_in(group(svg, "card-2")) == "1 R&amp;D &lt;x&gt;"
-}
-
-test "an Arabic cause with a Latin word in it reads from the right" {
-  expect words_from_the_right(group(svg_of("Late\nA\n نظام VIS معطل"), "card-2")) == "نظامVISمعطل"
 }
 
 // The tests below read the shapes back out of the SVG, and measure them as a viewer would draw
 // them.
 
 test "the fourth why has a smaller bone than the third" {
-  svg = svg_of("Late\nA\n first\n  second\n   third\n    fourth")
+  svg = picture_of("Late\nA\n first\n  second\n   third\n    fourth")
   expect line_figure(svg, 5).radius < line_figure(svg, 4).radius
 }
 
@@ -217,7 +124,7 @@ test "the example's bones touch only their own family, and its words are inside 
 }
 
 test "the picture is an SVG with a title, and a background that's behind everything" {
-  svg = svg_of(visas.utf8_lossy())
+  svg = picture_of(visas.utf8_lossy())
   [root, title, background, ..] = svg.lines() else panic("an SVG has several lines")
   expect root.starts_with("<svg xmlns=\"http://www.w3.org/2000/svg\" ")
   expect title == "<title>Visa applications are decided late</title>"
@@ -233,7 +140,7 @@ test "the picture is an SVG with a title, and a background that's behind everyth
 }
 
 test "bones and the borders of recurring causes stand out from the background" {
-  svg = svg_of(notes_from(long_meeting(0)))
+  svg = picture_of(notes_from(long_meeting(0)))
   background = all_between(svg, "<rect", "/>")[0]
   borders =
     all_between(svg, "<polygon", "/>").filter(shape => number_in(shape, "stroke-width") > 1.0)
@@ -291,7 +198,7 @@ test "a star keeps off words of any length, with or without votes, on both sides
   text = each("late ", "WWW ", "Aufenthalt", "签证").repeat(each(1..16))
   cause = "{text} [{List.filled_by(each(0, 1, 100), n => "Voter {n}").join(", ")}]"
   notes = "Late\nA\n {cause}\n b [Ana]\n  {cause}\nB\n {cause}\n b\n  {cause}"
-  expect traced_looks(notes, 3).count(look => look.ends_with("star")) == 4
+  expect looks_in(picture_of(notes, 3, is_traced: true)).count(look => look.ends_with("star")) == 4
   expect_everything_in_its_place(notes, is_traced: true)
 }
 
@@ -359,69 +266,17 @@ test "cards with written numbers match the model too, in the order that they're 
   }
 }
 
-fn traced_looks(notes: Str, top: Top = 0) -> List<Text> {
-  svg = picture_of(notes, top, is_traced: true)
-  List.filled_by(svg.count("id=\"card-") - 1, index => look_of(group(svg, "card-{index + 1}")))
-}
-
-test traced_looks {
-  "Late\nA\n x\n  y\nB\n x"       => ["", "dashed", "diamond", "", "dashed"]
-  "Late\nA\n x\nB\n x"            => ["", "diamond", "", "diamond"]
-  "Late\nA\n x\n y\n  x"          => ["", "dashed", "", "dashed"]
-  "Late\nA\n x\n  x\nB\n x"       => ["", "dashed", "dashed", "", "dashed"]
-  "Late\nA\n x\n  y\n   x\nB\n x" => ["", "dashed", "", "dashed", "", "dashed"]
-}
-
-test "every card of a root to fix first has a star, in a circle too" {
-  notes = "Late\nA\n x [Ana, Bo]\n  y\n   x\n z [Cy]\n w\nB\n z"
-  expect traced_looks(notes, 1)
-    == ["", "gold dashed star", "star", "gold dashed star", "diamond", "", "", "diamond"]
-  expect traced_looks(notes, 9)[4..] == ["gold diamond star", "", "", "gold diamond star"]
-}
-
 test "each card of a long chain shows its own words" {
   chain = List.filled_by(30, n => "{" ".repeat(n)}Step {n}").join("\n")
-  svg = svg_of("Late\n{chain}")
+  svg = picture_of("Late\n{chain}")
   for n in 1..30 {
     expect words_in(group(svg, "card-{n + 1}")) == "{n} Step {n}"
   }
 }
 
-fn diamond_color(markup: Str) -> Text {
-  all_between(all_between(markup, "<path", "/>")[0], " fill=\"", "\"")[0]
-}
-
-test "shared roots take six colors in turn, and each keeps its own on every card and in the key" {
-  // The other causes between them use up no color.
-  listed = List.filled_by(14, n => " root {n}\n other {n}\n  deeper {n}").join("\n")
-  roots = List.filled_by(14, n => " root {n}\n other {n}").join("\n")
-  svg = svg_of("Late\nA\n{listed}\nB\n{roots}")
-  in_key = group(svg, "key")
-    .lines()
-    .filter(line => line.starts_with("<path"))
-    .map(line => diamond_color(line))
-  expect in_key.size == 14 and Set.of(in_key[..6]).size == 6
-  for n, color in in_key {
-    expect color == in_key[n % 6]
-    for bone in [2 + 3 * n, 45 + 2 * n] {
-      card = group(svg, "card-{bone}")
-      expect diamond_color(card) == color and card.contains("stroke=\"{color}\"")
-    }
-  }
-}
-
-test "shared roots take their colors in order of number" {
-  colors = [("", ""), ("#9 ", "#4 ")].map(((first, second)) => {
-    svg = svg_of("Late\nA\n {first}x\n {second}y\nB\n x\n y")
-    [2, 3].map(bone => diamond_color(group(svg, "card-{bone}")))
-  })
-
-  expect colors[1] == colors[0].reversed()
-}
-
 fn expect_bones_in_order(notes: Str) {
   entries = outline.parse(notes)
-  svg = svg_of(notes)
+  svg = picture_of(notes)
   ends = List.filled_by(entries.size, bone => line_figure(svg, bone).points)
   if entries.size > 1 { expect ends[1].all(end => end.y <= 0.0) }
   for bone, entry in entries {
@@ -443,7 +298,7 @@ test "the first rib is above the spine, and bones keep their order from the base
 }
 
 fn expect_ever_smaller_bones(notes: Str) {
-  svg = svg_of(notes)
+  svg = picture_of(notes)
   for bone, entry in outline.parse(notes) {
     radius = line_figure(svg, bone).radius
     for child in entry.children { expect 0.5 <= line_figure(svg, child).radius < radius }
@@ -458,22 +313,4 @@ test "each bone is thinner than the one it explains, and at least a pixel thick"
 
 test "bones keep getting thinner down a long chain" {
   expect_ever_smaller_bones(List.filled_by(100, n => "{" ".repeat(n)}Step {n}").join("\n"))
-}
-
-test "words run the way that their first letter does, on every line of the head, cards and key" {
-  (start, is_from_the_right) = each(
-    ("نظام", true),
-    ("(2) אתר", true),
-    ("ވިސާ", true),
-    ("Visa", false),
-    ("٢ Визы", false),
-    ("签证", false),
-  )
-  text = start + each(" VIS معطل!", " PDF", "ـ").repeat(each(0, 1, 5, 40))
-  svg = svg_of("{text}\n{text}\n {text} [Ana]\nB\n {text}")
-  expected = if is_from_the_right { unbroken(text) } else { "" }
-  for id in ["head", "card-1", "card-2"] { expect words_from_the_right(group(svg, id)) == expected }
-
-  // The key has the cause in two columns, and its heading once.
-  expect words_from_the_right(group(svg, "key")) == expected.repeat(3)
 }

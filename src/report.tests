@@ -1,7 +1,7 @@
 import ./model
-import ./samples { Meeting, Mention, notes_from, numbered, short_meeting, sparse_meeting }
-
-fn report_on(notes: Str, top: Top) -> Text { write(outline.parse(notes), top) }
+import ./samples {
+  Meeting, Mention, notes_from, numbered, report_on, short_meeting, sparse_meeting,
+}
 
 test "a root is backed by those who voted for what it drives, in any place" {
   notes = """
@@ -221,46 +221,6 @@ test "tied roots, a circle and tied causes go by written numbers" {
     """
 }
 
-test "a number comes after a list mark, and loses its leading zeros" {
-  notes = "Late\nStaff\n  - #007 Hiring freeze [Ana]\n  2. #999999\tNo training\n"
-    + "Systems\n  a) #7 hiring freeze. [Ana, Bo]\n  Old scanners\n"
-  expect report_on(notes, 3) == """
-    Late
-
-    Fix first
-    1. #7 Hiring freeze [2 backers; drives Staff · Systems]
-
-    Other roots
-    2. #1 Old scanners [0 backers; drives Systems]
-    2. #999999 No training [0 backers; drives Staff]
-
-    Best supported
-    #7 Hiring freeze [2 votes; a root]
-
-    """
-}
-
-test "any other # stays in the words" {
-  notes = """
-    #1 complaint is delay
-    #2 Staff
-      #1st floor is shut
-      # 5 is shut
-      Desk #4 is shut
-      #50 #3 window is shut
-    """
-  expect report_on(notes, 3) == """
-    #1 complaint is delay
-
-    Other roots
-    1. #1 #1st floor is shut [0 backers; drives #2 Staff]
-    1. #2 # 5 is shut [0 backers; drives #2 Staff]
-    1. #3 Desk #4 is shut [0 backers; drives #2 Staff]
-    1. #50 #3 window is shut [0 backers; drives #2 Staff]
-
-    """
-}
-
 fn modeled_report(mentions: [Mention], top: Int) -> List<Text> {
   (modeled, roots) = (model.causes_of(mentions, top), model.roots_of(mentions, top))
   names = Map.of(modeled, cause => {
@@ -303,91 +263,4 @@ test "so does a report with written numbers" (meeting: Meeting, seed: u16, top: 
     mentions = numbered(plain, seed)
     expect report_on(notes_from(mentions), top) == modeled_report(mentions, top).join("\n") + "\n"
   }
-}
-
-test "punctuation after a written number doesn't split its cause" {
-  notes = """
-    Late
-    Staff
-      #12: Hiring freeze [Ana]
-      - #2 – Rework
-      #7 -5 degrees
-      #12.5 hours
-      #12-14 are shut
-    Systems
-      Hiring freeze [Bo]
-      #12. Hiring freeze
-      #12) hiring freeze [Cy]
-      #2- Rework [Di]
-      #2 : Rework
-    """
-  expect report_on(notes, 1) == """
-    Late
-
-    Fix first
-    1. #12 Hiring freeze [3 backers; drives Staff · Systems]
-
-    Other roots
-    2. #2 Rework [1 backer; drives Staff · Systems]
-    3. #1 #12.5 hours [0 backers; drives Staff]
-    3. #3 #12-14 are shut [0 backers; drives Staff]
-    3. #7 -5 degrees [0 backers; drives Staff]
-
-    Best supported
-    #12 Hiring freeze [3 votes; a root]
-
-    """
-}
-
-test "spacing around punctuation doesn't split a heading, a cause or a voter" {
-  notes = """
-    Late
-    IT / post
-      Scan / print fails [J.R. Okoro, J. R. Okoro]
-      Back log [Jo Ann, Joann]
-    Staff
-      Scan/print fails [J.R.Okoro]
-    IT/post
-      Backlog
-    """
-  expect report_on(notes, 3) == """
-    Late
-
-    Fix first
-    1. #2 Back log [2 backers; drives IT / post]
-    2. #1 Scan / print fails [1 backer; drives IT / post · Staff]
-
-    Other roots
-    3. #3 Backlog [0 backers; drives IT / post]
-
-    Best supported
-    #2 Back log [2 votes; a root]
-    #1 Scan / print fails [1 vote; a root]
-
-    """
-}
-
-test "half-width, small and vertical commas part voters" {
-  notes = """
-    Late
-    Staff
-      Hiring freeze [Ana､Bo､Cy]
-      Old scanners [Di, Ed]
-      Rework [Ana﹐Bo﹑Cy﹔Di︐Ed︑Flo︔Gus，Ana]
-    """
-  expect report_on(notes, 2) == """
-    Late
-
-    Fix first
-    1. #3 Rework [7 backers; drives Staff]
-    2. #1 Hiring freeze [3 backers; drives Staff]
-
-    Other roots
-    3. #2 Old scanners [2 backers; drives Staff]
-
-    Best supported
-    #3 Rework [7 votes; a root]
-    #1 Hiring freeze [3 votes; a root]
-
-    """
 }

@@ -2,6 +2,7 @@
 import random
 import ./outline
 import ./picture
+import ./report
 
 // With so few, the same words often turn up in several places.
 pub table Phrase | text: Str {
@@ -151,6 +152,8 @@ pub fn notes_from(mentions: [Mention]) -> Text {
 
 pub fn notes_of(meeting: [Remark]) -> Text { notes_from(short_meeting(meeting)) }
 
-pub fn picture_of(notes: Str, top: Int, is_traced: Bool) -> Text {
+pub fn picture_of(notes: Str, top: Int = 3, is_traced: Bool = false) -> Text {
   picture.draw(outline.parse(notes), top, is_traced)
 }
+
+pub fn report_on(notes: Str, top: Int) -> Text { report.write(outline.parse(notes), top) }

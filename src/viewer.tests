@@ -15,6 +15,14 @@ pub fn lines_in(markup: Str) -> List<Text> {
 
 pub fn words_in(markup: Str) -> Text { lines_in(markup).join(" ") }
 
+// Leaves out the tail.
+fn card_groups(svg: Str) -> List<Text> {
+  List.filled_by(svg.count("id=\"card-") - 1, index => group(svg, "card-{index + 1}"))
+}
+
+// The number, words and votes on each card, in the order of the notes.
+pub fn cards_in(svg: Str) -> List<Text> { card_groups(svg).map(card => words_in(card)) }
+
 // Leaves out the spaces, since a line may break inside a long word, and undoes any escapes.
 pub fn unbroken(words: Str) -> Text {
   var plain = words.replace(" ", "")
@@ -47,6 +55,9 @@ pub fn look_of(card: Str) -> Text {
   if card.contains("class=\"star\"") { looks.push("star") }
   looks.join(" ")
 }
+
+// The look of each card, in the order of the notes.
+pub fn looks_in(svg: Str) -> List<Text> { card_groups(svg).map(card => look_of(card)) }
 
 // A line or a polygon, with half of its stroke's width.
 pub data Figure { points: List<Point>, radius: F64 }

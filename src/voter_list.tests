@@ -1,9 +1,51 @@
 import ./outline
 import ./reading { refusal }
+import ./samples { picture_of, report_on }
 import ./styles { Separator, Stops, words_from }
+import ./viewer { cards_in }
 
 // The keys of the voters in a cause's brackets.
 fn voters_in(list: Str) -> List<Text> { outline.parse("Late\nA\n b [{list}]")[2].voters }
+
+test "three people cast three votes, with an \"and\" among them" {
+  svg = picture_of(
+    "Late\nStaff\n  Hiring freeze [Ana, Bo and Cy]\nSystems\n  Hiring freeze [Bo, Cy]\n"
+  )
+  expect cards_in(svg) == ["Staff", "1 Hiring freeze 3", "Systems", "1 Hiring freeze 3"]
+}
+
+test "\"and\" parts voters, but neither a name that has it inside nor a cause" {
+  notes = "Late\nStaff\n  Hiring freeze [Ana, Bo and Cy]\n"
+    + "  Leave and training [Sandy & R&D desk; AND Max2]\n"
+    + "Systems\n  Hiring freeze [Bo, Cy, and Ana]\n"
+  expect cards_in(picture_of(notes, 1))
+    == ["Staff", "1 Hiring freeze 3", "2 Leave and training 3", "Systems", "1 Hiring freeze 3"]
+}
+
+test "half-width, small and vertical commas part voters" {
+  notes = """
+    Late
+    Staff
+      Hiring freeze [Ana､Bo､Cy]
+      Old scanners [Di, Ed]
+      Rework [Ana﹐Bo﹑Cy﹔Di︐Ed︑Flo︔Gus，Ana]
+    """
+  expect report_on(notes, 2) == """
+    Late
+
+    Fix first
+    1. #3 Rework [7 backers; drives Staff]
+    2. #1 Hiring freeze [3 backers; drives Staff]
+
+    Other roots
+    3. #2 Old scanners [2 backers; drives Staff]
+
+    Best supported
+    #3 Rework [7 votes; a root]
+    #1 Hiring freeze [3 votes; a root]
+
+    """
+}
 
 table Name   | text: Str {
   ana        | "ana"
