@@ -15,11 +15,11 @@ test "the problem and the headings aren't causes, even if a cause has the same w
   expect causes.values().map(cause => (cause.number, cause.places)) == [(1, 1), (2, 1)]
 }
 
-fn numbered(notes: Str) -> Text {
+fn numbers_given(notes: Str) -> Text {
   causes_in(notes).values().map(cause => "{cause.number} {cause.text}").join(", ")
 }
 
-test numbered {
+test numbers_given {
   "Late\nA\n x\n  #12 y\nB\n z"       => "1 x, 2 z, 12 y"
   "Late\nA\n X\n y\nB\n #7 x"         => "1 y, 7 X"
   "Late\nA\n x\n #1 y"                => "1 y, 2 x"
@@ -51,7 +51,7 @@ fn votes_and_gold(notes: Str) -> Map<Text, (Int, Bool)> {
 
 test "writing numbers changes no cause's votes or gold" (meeting: Meeting, seed: u16) {
   for mentions in [short_meeting(meeting), sparse_meeting(seed)] {
-    expect votes_and_gold(notes_from(samples.numbered(mentions, seed)))
+    expect votes_and_gold(notes_from(samples.with_written_numbers(mentions, seed)))
       == votes_and_gold(notes_from(mentions))
   }
 }

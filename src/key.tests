@@ -2,8 +2,8 @@
 import ./model
 import ./outline
 import ./samples {
-  Meeting, Mention, Sentence, long_meeting, notes_from, notes_of, numbered, picture_of,
-  short_meeting, sparse_meeting, text_of,
+  Meeting, Mention, Sentence, WideTop, long_meeting, notes_from, notes_of, with_written_numbers,
+  picture_of, short_meeting, sparse_meeting, text_of,
 }
 import ./viewer {
   all_between, badge_figures, card_figure, group, line_figure, look_of, number_in, page_figure,
@@ -162,22 +162,20 @@ fn expect_the_key_to_match_the_model(mentions: [Mention], top: Int, is_traced: B
   expect unbroken(words) == unbroken(modeled_key(mentions, top, is_traced))
 }
 
-type SmallTop = Int where 1 <= it <= 20
-
-test "the key's words match a plain model" (meeting: Meeting, seed: u16, top: SmallTop) {
+test "the key's words match a plain model" (meeting: Meeting, seed: u16, top: WideTop) {
   expect_the_key_to_match_the_model(short_meeting(meeting), top)
   expect_the_key_to_match_the_model(long_meeting(seed), top)
 }
 
-test "a traced picture's key matches the model too" (meeting: Meeting, seed: u16, top: SmallTop) {
+test "a traced picture's key matches the model too" (meeting: Meeting, seed: u16, top: WideTop) {
   expect_the_key_to_match_the_model(short_meeting(meeting), top, is_traced: true)
   expect_the_key_to_match_the_model(sparse_meeting(seed), top, is_traced: true)
 }
 
-test "a key with written numbers matches the model too" (
-  seed: u16,
-  top: SmallTop,
-  is_traced: Bool,
-) {
-  expect_the_key_to_match_the_model(numbered(sparse_meeting(seed), seed), top, is_traced)
+test "a key with written numbers matches the model too" (seed: u16, top: WideTop, is_traced: Bool) {
+  expect_the_key_to_match_the_model(
+    with_written_numbers(sparse_meeting(seed), seed),
+    top,
+    is_traced,
+  )
 }

@@ -48,17 +48,17 @@ test "a longer word is cut only as it needs to be" {
   expect wrapped("“{word}”,", 100) == "“{word}”,"
 }
 
-table Word | text: Str {
-  short    | "a"
-  middling | "passport"
-  long     | "Aufenthaltserlaubnisverlängerungsantrag"
-  wide     | "签证申请"
+table StockWord | text: Str {
+  short         | "a"
+  middling      | "passport"
+  long          | "Aufenthaltserlaubnisverlängerungsantrag"
+  wide          | "签证申请"
 }
 
 type Width = Int where 20 <= it <= 200
 
 test "wrapping loses no letters, and only a whole word can widen it" (
-  words: List<Word>,
+  words: List<StockWord>,
   width: Width,
 ) {
   text = words.map(word => word.text).join(" ")

@@ -266,24 +266,24 @@ test "notes with a cause are never replaced, however they're saved and whatever 
   })
 }
 
-type Piece = word | space | invisible | line_break
+type Fragment = word | space | invisible | line_break
 
 test "a file is refused exactly when it has an indented line that isn't blank" (
-  pieces: List<Piece>,
+  fragments: List<Fragment>,
   line_break: LineBreak,
   encoding: Encoding,
 ) with scenarios {
-  text = pieces.map(piece => match piece {
+  text = fragments.map(fragment => match fragment {
     :word => "Работа"
     :space => " "
     :invisible => "\u{200d}"
     :line_break => "{line_break.text}"
   })
 
-  seen = pieces.filter(piece => piece != :invisible)
+  seen = fragments.filter(fragment => fragment != :invisible)
   is_spared = seen
-    .split_where(piece => piece == :line_break)
-    .any(line => line.first() == Piece.space and line.has(:word))
+    .split_where(fragment => fragment == :line_break)
+    .any(line => line.first() == Fragment.space and line.has(:word))
   with_tool(() => {
     write_file("file", encoding.bytes_of(text.join("")))
     expect run_command("notes --out file") == if is_spared { refused } else { CommandResult {} }

@@ -43,7 +43,7 @@ pub fn cause_numbered(causes: [ModelCause], number: Int) -> ModelCause {
   causes.filter(cause => cause.number == number)[0]
 }
 
-// Returns the causes in the order of their numbers. `top` is at least 1.
+// Returns the causes in the order of their numbers.
 pub fn causes_of(mentions: [Mention], top: Int) -> List<ModelCause> {
   bones = bones_of(mentions)
   var topics = List<Text>()
@@ -67,7 +67,7 @@ pub fn causes_of(mentions: [Mention], top: Int) -> List<ModelCause> {
       },
       votes,
       places: places.size,
-      is_best: votes > 0 and votes >= cutoff,
+      is_best: top > 0 and votes > 0 and votes >= cutoff,
       is_shared_root: not is_explained and places.any(place => place.path[0] != places[0].path[0]),
     }
   })
@@ -180,7 +180,7 @@ test "long meetings have all that they're meant to" {
 }
 
 test "numbered meetings have all that they're meant to" {
-  mentions = samples.numbered(samples.sparse_meeting(0), 0)
+  mentions = samples.with_written_numbers(samples.sparse_meeting(0), 0)
   causes = causes_of(mentions, 3)
   unwritten = causes.filter(cause => written_number(mentions, cause.topic) is none)
   expect unwritten.any(cause => cause.number > unwritten.size)

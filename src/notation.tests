@@ -175,7 +175,7 @@ test "notes mean the same with any sign after their numbers" (
   seed: u16,
   signs: [AfterNumber?; 5],
 ) {
-  plain = samples.numbered(short_meeting(meeting), seed)
+  plain = samples.with_written_numbers(short_meeting(meeting), seed)
   var signed = copy plain
   for at, edit mention in signed {
     number = mention.number.take() else continue

@@ -1,7 +1,7 @@
 import ./model
 import ./samples {
-  Meeting, Mention, Sentence, long_meeting, notes_from, notes_of, numbered, picture_of,
-  short_meeting, sparse_meeting, text_of,
+  Meeting, Mention, Sentence, SmallTop, long_meeting, notes_from, notes_of, with_written_numbers,
+  picture_of, short_meeting, sparse_meeting, text_of,
 }
 import ./viewer {
   Figure, all_between, card_figure, cards_in, group, line_figure, lines_in, look_of, looks_in,
@@ -204,7 +204,7 @@ test "a star keeps off words of any length, with or without votes, on both sides
 
 test "written numbers fit on their cards, and bones still touch only their own family" {
   seed = each(0..3)
-  notes = notes_from(numbered(sparse_meeting(seed), seed))
+  notes = notes_from(with_written_numbers(sparse_meeting(seed), seed))
   is_traced = each(false, true)
   expect_only_family_touches(notes, is_traced)
   expect_everything_in_its_place(notes, is_traced)
@@ -236,8 +236,6 @@ fn expect_cards_to_match_the_model(mentions: [Mention], top: Top, is_traced: Boo
   }
 }
 
-type SmallTop = Int where 1 <= it <= 4
-
 test "each card's words, number, votes and highlights match a plain model" (
   meeting: Meeting,
   top: SmallTop,
@@ -261,8 +259,8 @@ test "cards with written numbers match the model too, in the order that they're 
   is_traced: Bool,
 ) {
   for plain in [short_meeting(meeting), sparse_meeting(seed)] {
-    expect_cards_to_match_the_model(numbered(plain, seed), top, is_traced)
-    expect_bones_in_order(notes_from(numbered(plain, seed)))
+    expect_cards_to_match_the_model(with_written_numbers(plain, seed), top, is_traced)
+    expect_bones_in_order(notes_from(with_written_numbers(plain, seed)))
   }
 }
 

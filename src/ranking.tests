@@ -1,3 +1,5 @@
+import ./samples { SmallTop }
+
 test in_top {
   [], 3              => []
   [1, 5, 3, 4], 2    => [false, true, false, true]
@@ -9,7 +11,6 @@ test in_top {
 }
 
 type FewVotes = Int where 0 <= it <= 4
-type SmallTop = Int where 1 <= it <= 6
 
 test "the top ones match a cutoff that's read off a sorted list" (
   drawn: List<FewVotes>,
@@ -17,5 +18,5 @@ test "the top ones match a cutoff that's read off a sorted list" (
 ) {
   votes = drawn.map(count => Int(count))
   cutoff = votes.sorted().reversed().get(top - 1) else 0
-  expect in_top(votes, top) == votes.map(count => count >= cutoff and count != 0)
+  expect in_top(votes, top) == votes.map(count => top != 0 and count >= cutoff and count != 0)
 }

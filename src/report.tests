@@ -1,6 +1,7 @@
 import ./model
 import ./samples {
-  Meeting, Mention, notes_from, numbered, report_on, short_meeting, sparse_meeting,
+  Meeting, Mention, WideTop, notes_from, with_written_numbers, report_on, short_meeting,
+  sparse_meeting,
 }
 
 test "a root is backed by those who voted for what it drives, in any place" {
@@ -250,17 +251,15 @@ fn modeled_report(mentions: [Mention], top: Int) -> List<Text> {
   lines
 }
 
-type SmallTop = Int where 1 <= it <= 20
-
-test "the report matches a plain model" (meeting: Meeting, seed: u16, top: SmallTop) {
+test "the report matches a plain model" (meeting: Meeting, seed: u16, top: WideTop) {
   for mentions in [short_meeting(meeting), sparse_meeting(seed)] {
     expect report_on(notes_from(mentions), top) == modeled_report(mentions, top).join("\n") + "\n"
   }
 }
 
-test "so does a report with written numbers" (meeting: Meeting, seed: u16, top: SmallTop) {
+test "so does a report with written numbers" (meeting: Meeting, seed: u16, top: WideTop) {
   for plain in [short_meeting(meeting), sparse_meeting(seed)] {
-    mentions = numbered(plain, seed)
+    mentions = with_written_numbers(plain, seed)
     expect report_on(notes_from(mentions), top) == modeled_report(mentions, top).join("\n") + "\n"
   }
 }

@@ -52,6 +52,11 @@ pub data Remark { move: Move, phrase: Phrase, voters: List<Voter> }
 
 pub type Meeting = List<Remark> where it.size <= 40
 
+// Values of `--top`. A small one puts the cutoff among a short meeting's few causes, where it
+// decides what's highlighted. A wide one also reaches far down a large meeting's lists.
+pub type SmallTop = Int where 0 <= it <= 6
+pub type WideTop = Int where 0 <= it <= 20
+
 // A line of the notes. `path` has the topics that lead to it from its heading, and ends with its
 // own. Lines with the same topic name the same thing, however `text` spells it.
 pub data Mention { path: List<Text>, text: Text, voters: List<Text>, number: Int? = none }
@@ -126,7 +131,7 @@ pub fn sparse_meeting(seed: Int) -> List<Mention> {
 
 // Writes numbers on about half of the causes, each on only some of its lines. Many are low enough
 // to be in the way of the other causes, and the rest have up to six digits.
-pub fn numbered(take mentions: List<Mention>, seed: Int) -> List<Mention> {
+pub fn with_written_numbers(take mentions: List<Mention>, seed: Int) -> List<Mention> {
   var rng = random.new(seed), chosen = Map<Text, Int>()
   for edit mention in mentions {
     if mention.path.size < 2 or rng.chance(0.5) { continue }

@@ -1,5 +1,7 @@
 import ./model
-import ./samples { Meeting, Mention, long_meeting, notes_from, short_meeting, sparse_meeting }
+import ./samples {
+  Meeting, Mention, SmallTop, long_meeting, notes_from, short_meeting, sparse_meeting,
+}
 
 // Says all that's known of each root but its numbers, in the roots' order.
 fn described(notes: Str, top: Top = 3) -> List<Text> {
@@ -48,8 +50,6 @@ fn expect_roots_to_match_the_model(mentions: [Mention], top: Top) {
   }
 }
 
-type SmallTop = Int where 0 <= it <= 5
-
 test "the roots match a plain model, and no cause is lost" (
   meeting: Meeting,
   seed: u16,
@@ -91,7 +91,7 @@ test "writing a cause's own causes out again changes no root's backers, headings
 test "writing numbers changes no root's backers, headings or rank" (meeting: Meeting, seed: u16) {
   for mentions in [short_meeting(meeting), sparse_meeting(seed)] {
     // Only the order of roots that tie may change.
-    expect described(notes_from(samples.numbered(mentions, seed))).sorted()
+    expect described(notes_from(samples.with_written_numbers(mentions, seed))).sorted()
       == described(notes_from(mentions)).sorted()
   }
 }
