@@ -5,7 +5,7 @@ import ./samples {
 }
 import ./viewer {
   Figure, all_between, card_figure, cards_in, group, line_figure, lines_in, look_of, looks_in,
-  number_in, numbers_in, overlaps, rejoined, touches, unbroken, words_in,
+  number_in, overlaps, rejoined, touches, unbroken, words_in,
 }
 
 test "a cause shows the same number and the same votes in each place" {
@@ -94,25 +94,17 @@ fn expect_nothing_over_the_words(markup: Str, card: Figure) {
 
 fn expect_everything_in_its_place(notes: Str, is_traced: Bool = false) {
   svg = picture_of(notes, 3, is_traced)
-  [left, top, width, height] = numbers_in(svg, "viewBox") else panic("a viewBox has four numbers")
+  page = viewer.page_figure(svg)
   for bone in 0..outline.parse(notes).size {
-    card = card_figure(svg, bone)
-    for p in card.points + line_figure(svg, bone).points {
-      expect left < p.x < left + width and top < p.y < top + height
+    (card, line) = (card_figure(svg, bone), line_figure(svg, bone))
+    expect page.surrounds(card) and page.surrounds(line)
 
-      // The head is to the right of this wedge.
-      expect bone == 0 or p.x + p.y.abs() / 2.0 <= -10.0
-    }
+    // The head is to the right of this wedge.
+    for p in card.points + line.points { expect bone == 0 or p.x + p.y.abs() / 2.0 <= -10.0 }
 
-    for text in all_between(group(svg, "card-{bone}"), "<text", "</text>") {
-      (x, y, size) = (number_in(text, "x"), number_in(text, "y"), number_in(text, "font-size"))
-      for end in [x, x + number_in(text, "textLength")] {
-        expect card.contains(Point { x: end, y: y - 0.8 * size })
-        expect card.contains(Point { x: end, y: y + 0.25 * size })
-      }
-    }
-
-    expect_nothing_over_the_words(group(svg, "card-{bone}"), card)
+    markup = group(svg, "card-{bone}")
+    for text in viewer.text_figures(markup) { expect text.points.all(p => card.contains(p)) }
+    expect_nothing_over_the_words(markup, card)
   }
 }
 
