@@ -2,8 +2,7 @@
 import ./model
 import ./outline
 import ./samples {
-  Meeting, Mention, Sentence, WideTop, long_meeting, notes_from, notes_of, with_written_numbers,
-  picture_of, short_meeting, sparse_meeting, text_of,
+  Mention, Sentence, ShortSample, WideTop, each_large_meeting, notes_from, picture_of, text_of,
 }
 import ./viewer {
   all_between, badge_figures, card_figure, group, line_figure, look_of, number_in, page_figure,
@@ -32,25 +31,21 @@ fn expect_the_key_in_its_place(notes: Str, is_traced: Bool = false) {
   }
 }
 
-test "the key is on the page and off the fish, and its words are on its panel" (meeting: Meeting) {
-  expect_the_key_in_its_place(notes_of(meeting))
+test "the key is on the page and off the fish, and its words are on its panel" (
+  sample: ShortSample,
+  is_traced: Bool,
+) {
+  expect_the_key_in_its_place(sample.notes(), is_traced)
 }
 
-test "a long meeting's key is in its place too" {
-  expect_the_key_in_its_place(notes_from(long_meeting(each(0..3))))
+test "a large meeting's key is on the page and off the fish, and its words are on its panel" {
+  notes = notes_from(each_large_meeting(each(0..3)))
+  expect_the_key_in_its_place(notes, is_traced: each(false, true))
 }
 
 test "the key is in its place when it's wider than the fish, or the head is the lowest part" {
   problem = "word ".repeat(each(1, 300))
   expect_the_key_in_its_place("{problem}\nA\n x [Ana]\n y\n  z\nB\n x\n y")
-}
-
-test "a traced picture's key is in its place too" (meeting: Meeting) {
-  expect_the_key_in_its_place(notes_of(meeting), is_traced: true)
-}
-
-test "so is that of a traced meeting with many roots" {
-  expect_the_key_in_its_place(notes_from(sparse_meeting(each(0..3))), is_traced: true)
 }
 
 test "numbers of six digits fit in every column of the key" {
@@ -112,12 +107,7 @@ test "a traced key starts with the roots to fix first, under the only star in it
 
 fn modeled_key(mentions: [Mention], top: Int, is_traced: Bool) -> Text {
   bones = model.bones_of(mentions)
-  modeled = if is_traced {
-    model.traced_causes_of(mentions, top)
-  } else {
-    model.causes_of(mentions, top)
-  }
-
+  modeled = model.marked_causes_of(mentions, top, is_traced)
   traced = if is_traced { model.roots_of(mentions, top) } else { [] }
   var best = "", roots = "", repeats = ""
   for cause in modeled.sorted_by(cause => (-cause.votes, cause.number)) {
@@ -156,26 +146,20 @@ fn modeled_key(mentions: [Mention], top: Int, is_traced: Bool) -> Text {
   words
 }
 
-fn expect_the_key_to_match_the_model(mentions: [Mention], top: Int, is_traced: Bool = false) {
+fn expect_the_key_to_match_the_model(mentions: [Mention], top: Int, is_traced: Bool) {
   svg = picture_of(notes_from(mentions), top, is_traced)
   words = if svg.contains("id=\"key\"") { words_in(group(svg, "key")) } else { "" }
   expect unbroken(words) == unbroken(modeled_key(mentions, top, is_traced))
 }
 
-test "the key's words match a plain model" (meeting: Meeting, seed: u16, top: WideTop) {
-  expect_the_key_to_match_the_model(short_meeting(meeting), top)
-  expect_the_key_to_match_the_model(long_meeting(seed), top)
+test "a short meeting's key matches a plain model" (
+  sample: ShortSample,
+  top: WideTop,
+  is_traced: Bool,
+) {
+  expect_the_key_to_match_the_model(sample.mentions(), top, is_traced)
 }
 
-test "a traced picture's key matches the model too" (meeting: Meeting, seed: u16, top: WideTop) {
-  expect_the_key_to_match_the_model(short_meeting(meeting), top, is_traced: true)
-  expect_the_key_to_match_the_model(sparse_meeting(seed), top, is_traced: true)
-}
-
-test "a key with written numbers matches the model too" (seed: u16, top: WideTop, is_traced: Bool) {
-  expect_the_key_to_match_the_model(
-    with_written_numbers(sparse_meeting(seed), seed),
-    top,
-    is_traced,
-  )
+test "a large meeting's key matches a plain model" (seed: u16, top: WideTop) {
+  expect_the_key_to_match_the_model(each_large_meeting(seed), top, is_traced: each(false, true))
 }

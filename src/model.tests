@@ -149,8 +149,10 @@ pub fn roots_of(mentions: [Mention], top: Int) -> List<ModelRoot> {
   })
 }
 
-// Returns the causes as a traced picture marks them.
-pub fn traced_causes_of(mentions: [Mention], top: Int) -> List<ModelCause> {
+// Returns the causes as the picture marks them.
+pub fn marked_causes_of(mentions: [Mention], top: Int, is_traced: Bool) -> List<ModelCause> {
+  if not is_traced { return causes_of(mentions, top) }
+
   roots = roots_of(mentions, top)
   causes_of(mentions, top).map(cause => {
     own = roots.filter(root => root.numbers.has(cause.number))

@@ -1,7 +1,7 @@
 import ./model
 import ./samples {
-  Meeting, Mention, Sentence, SmallTop, long_meeting, notes_from, notes_of, with_written_numbers,
-  picture_of, short_meeting, sparse_meeting, text_of,
+  Meeting, Mention, Sentence, ShortSample, SmallTop, each_large_meeting, long_meeting, notes_from,
+  notes_of, picture_of, text_of,
 }
 import ./viewer {
   Figure, all_between, card_figure, cards_in, group, line_figure, lines_in, look_of, looks_in,
@@ -142,18 +142,24 @@ test "bones and the borders of recurring causes stand out from the background" {
   }
 }
 
-test "as drawn, a bone touches only its parent and its children" (meeting: Meeting) {
-  expect_only_family_touches(notes_of(meeting))
+test "as drawn, a bone touches only its parent and its children" (
+  sample: ShortSample,
+  is_traced: Bool,
+) {
+  expect_only_family_touches(sample.notes(), is_traced)
 }
 
-test "words stay in their cards, and cards stay on the page and off the head" (meeting: Meeting) {
-  expect_everything_in_its_place(notes_of(meeting))
+test "words and stars stay in their cards, and cards stay on the page and off the head" (
+  sample: ShortSample,
+  is_traced: Bool,
+) {
+  expect_everything_in_its_place(sample.notes(), is_traced)
 }
 
-test "a long meeting's bones touch only their own family, and its words are inside their cards" {
-  notes = notes_from(long_meeting(each(0..3)))
-  expect_only_family_touches(notes)
-  expect_everything_in_its_place(notes)
+test "a large meeting's bones touch only their own family, and its words are inside their cards" {
+  (notes, is_traced) = (notes_from(each_large_meeting(each(0..3))), each(false, true))
+  expect_only_family_touches(notes, is_traced)
+  expect_everything_in_its_place(notes, is_traced)
 }
 
 test "words of any length keep off a card's number and its votes, on both sides of the spine" {
@@ -173,19 +179,6 @@ test "every card grows to hold words of up to 30 characters" (sentence: Sentence
   expect_everything_in_its_place(notes, is_traced)
 }
 
-test "a traced picture's bones touch only their own family, and its stars are inside their cards" (
-  meeting: Meeting,
-) {
-  expect_only_family_touches(notes_of(meeting), is_traced: true)
-  expect_everything_in_its_place(notes_of(meeting), is_traced: true)
-}
-
-test "so do those of a traced meeting with many roots" {
-  notes = notes_from(sparse_meeting(each(0..3)))
-  expect_only_family_touches(notes, is_traced: true)
-  expect_everything_in_its_place(notes, is_traced: true)
-}
-
 test "a star keeps off words of any length, with or without votes, on both sides of the spine" {
   text = each("late ", "WWW ", "Aufenthalt", "签证").repeat(each(1..16))
   cause = "{text} [{List.filled_by(each(0, 1, 100), n => "Voter {n}").join(", ")}]"
@@ -194,22 +187,9 @@ test "a star keeps off words of any length, with or without votes, on both sides
   expect_everything_in_its_place(notes, is_traced: true)
 }
 
-test "written numbers fit on their cards, and bones still touch only their own family" {
-  seed = each(0..3)
-  notes = notes_from(with_written_numbers(sparse_meeting(seed), seed))
-  is_traced = each(false, true)
-  expect_only_family_touches(notes, is_traced)
-  expect_everything_in_its_place(notes, is_traced)
-}
-
-fn expect_cards_to_match_the_model(mentions: [Mention], top: Top, is_traced: Bool = false) {
+fn expect_cards_to_match_the_model(mentions: [Mention], top: Top, is_traced: Bool) {
   bones = model.bones_of(mentions)
-  modeled = if is_traced {
-    model.traced_causes_of(mentions, top)
-  } else {
-    model.causes_of(mentions, top)
-  }
-
+  modeled = model.marked_causes_of(mentions, top, is_traced)
   svg = picture_of(notes_from(mentions), top, is_traced)
   expect svg.count("<line ") == bones.size + 1 and svg.count("id=\"card-") == bones.size + 1
   for index, bone in bones {
@@ -228,32 +208,16 @@ fn expect_cards_to_match_the_model(mentions: [Mention], top: Top, is_traced: Boo
   }
 }
 
-test "each card's words, number, votes and highlights match a plain model" (
-  meeting: Meeting,
-  top: SmallTop,
-) {
-  expect_cards_to_match_the_model(short_meeting(meeting), top)
-}
-
-test "a long meeting's cards match the model too" (seed: u16, top: SmallTop) {
-  expect_cards_to_match_the_model(long_meeting(seed), top)
-}
-
-test "a traced picture's cards match the model too" (meeting: Meeting, seed: u16, top: SmallTop) {
-  expect_cards_to_match_the_model(short_meeting(meeting), top, is_traced: true)
-  expect_cards_to_match_the_model(sparse_meeting(seed), top, is_traced: true)
-}
-
-test "cards with written numbers match the model too, in the order that they're written" (
-  meeting: Meeting,
-  seed: u16,
+test "the words, number, votes and highlights of a short meeting's cards match a plain model" (
+  sample: ShortSample,
   top: SmallTop,
   is_traced: Bool,
 ) {
-  for plain in [short_meeting(meeting), sparse_meeting(seed)] {
-    expect_cards_to_match_the_model(with_written_numbers(plain, seed), top, is_traced)
-    expect_bones_in_order(notes_from(with_written_numbers(plain, seed)))
-  }
+  expect_cards_to_match_the_model(sample.mentions(), top, is_traced)
+}
+
+test "a large meeting's cards match a plain model" (seed: u16, top: SmallTop) {
+  expect_cards_to_match_the_model(each_large_meeting(seed), top, is_traced: each(false, true))
 }
 
 test "each card of a long chain shows its own words" {
@@ -279,12 +243,11 @@ fn expect_bones_in_order(notes: Str) {
   }
 }
 
-test "the first rib is above the spine, and bones keep their order from the base" (
-  meeting: Meeting,
+test "the first rib is above the spine, and bones keep their written order from the base" (
+  sample: ShortSample,
   seed: u16,
 ) {
-  expect_bones_in_order(notes_of(meeting))
-  expect_bones_in_order(notes_from(long_meeting(seed)))
+  expect_bones_in_order(each(sample.notes(), notes_from(each_large_meeting(seed))))
 }
 
 fn expect_ever_smaller_bones(notes: Str) {

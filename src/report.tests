@@ -1,8 +1,5 @@
 import ./model
-import ./samples {
-  Meeting, Mention, WideTop, notes_from, with_written_numbers, report_on, short_meeting,
-  sparse_meeting,
-}
+import ./samples { Mention, ShortSample, WideTop, each_large_meeting, notes_from, report_on }
 
 test "a root is backed by those who voted for what it drives, in any place" {
   notes = """
@@ -251,15 +248,14 @@ fn modeled_report(mentions: [Mention], top: Int) -> List<Text> {
   lines
 }
 
-test "the report matches a plain model" (meeting: Meeting, seed: u16, top: WideTop) {
-  for mentions in [short_meeting(meeting), sparse_meeting(seed)] {
-    expect report_on(notes_from(mentions), top) == modeled_report(mentions, top).join("\n") + "\n"
-  }
+fn expect_the_report_to_match_the_model(mentions: [Mention], top: Top) {
+  expect report_on(notes_from(mentions), top) == modeled_report(mentions, top).join("\n") + "\n"
 }
 
-test "so does a report with written numbers" (meeting: Meeting, seed: u16, top: WideTop) {
-  for plain in [short_meeting(meeting), sparse_meeting(seed)] {
-    mentions = with_written_numbers(plain, seed)
-    expect report_on(notes_from(mentions), top) == modeled_report(mentions, top).join("\n") + "\n"
-  }
+test "a short meeting's report matches a plain model" (sample: ShortSample, top: WideTop) {
+  expect_the_report_to_match_the_model(sample.mentions(), top)
+}
+
+test "a large meeting's report matches a plain model" (seed: u16, top: WideTop) {
+  expect_the_report_to_match_the_model(each_large_meeting(seed), top)
 }

@@ -145,6 +145,23 @@ pub fn with_written_numbers(take mentions: List<Mention>, seed: Int) -> List<Men
   mentions
 }
 
+// A short meeting, which has numbers written on it if there's a seed for them.
+pub data ShortSample { meeting: Meeting, number_seed: u16? }
+
+pub fn ShortSample.mentions(self) -> List<Mention> {
+  plain = short_meeting(@meeting)
+  if @number_seed is some(seed) { with_written_numbers(plain, seed) } else { plain }
+}
+
+pub fn ShortSample.notes(self) -> Text { notes_from(@mentions()) }
+
+// Has the test run on a long meeting and a sparse one, each with and without written numbers. A
+// slow test gets fewer inputs, so these go in a test of their own, apart from the short meetings.
+pub fn each_large_meeting(seed: Int) -> List<Mention> {
+  plain = each(long_meeting(seed), sparse_meeting(seed))
+  each(plain, with_written_numbers(plain, seed))
+}
+
 pub fn notes_from(mentions: [Mention]) -> Text {
   var notes = "Visas are late\n"
   for Mention { path, text, voters, number } in mentions {

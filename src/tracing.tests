@@ -59,7 +59,7 @@ test "the roots match a plain model, and no cause is lost" (
   expect_roots_to_match_the_model(sparse_meeting(seed), top)
 }
 
-test "a long meeting's roots match the model too" {
+test "a long meeting's roots match a plain model" {
   expect_roots_to_match_the_model(long_meeting(each(0..3)), 3)
 }
 
