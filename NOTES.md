@@ -57,8 +57,6 @@ These are the ones that neither SPEC.md nor README.md gives.
 - A deeper bone is smaller in its thickness. Its length is whatever its own causes need.
 - Each card keeps its own spelling, and shows its cause's whole count of votes. The key uses the
   first spelling.
-- Without `--trace`, a root turns up under a heading only if it's written there, and not just because
-  a cause that it explains elsewhere is.
 - Shared roots take six colors in turn, in order of number, so a seventh repeats the first.
 - A word that fits its shape's usual width isn't broken, even at a hyphen. A wider one may break after
   `-` or U+2010, but not after a dash, a non-breaking hyphen, or a hyphen at its start or its end.
@@ -75,8 +73,8 @@ These are the ones that neither SPEC.md nor README.md gives.
   a circle's causes in order of number.
 - In the key's "Fix first" column, each cause of a circle has a row, and the last has the rank and
   the backers. Even with `--trace`, a dashed cause lists the headings that it's written under.
-- The report's words are as first written, with no marks added for their direction. Its counts are
-  plain digits, as in `1200 backers`, while the key's have commas.
+- The report's words are as first written. Its counts are plain digits, as in `1200 backers`, while
+  the key's have commas.
 
 ### Saving
 - `--out` is checked first, so a refused file exits with 2 even if the notes have a mistake. The

@@ -1,29 +1,119 @@
 # Fishbone Of Delays
 
-Draws a meeting's notes as a fishbone diagram in SVG. The problem is the head, the headings are ribs,
-and deeper causes are ever smaller bones, level and slanted by turns. The ribs go above or below the
-spine, whichever packs them shorter, and their slanted outlines slide together.
+This command turns the notes of a meeting into a fishbone diagram. It's for whoever takes the minutes
+when a team meets to work out why something goes wrong, as a consulate's visa section does when its
+applications are late. You write down the causes, the causes of those causes, and who voted for each.
+The command draws them as an SVG picture, and highlights the causes that have the most votes and
+those that turn up under several headings. It can also follow the causes to their roots, and write a
+short report on which to fix first.
 
-    stet build
-    tmp/main examples/visas.txt --out tmp/visas.svg
-    tmp/main --top 5 < examples/visas.txt > tmp/visas.svg
-    tmp/main examples/visas.txt --report
-    tmp/main examples/visas.txt --trace --out tmp/traced.svg
+## From notes to a picture and a report
 
-## Writing the notes
+Run these commands in the project's folder. They build the program, save some notes and draw them.
 
-    Visa applications are decided late
-    Staff
-      Too few officers [Amara, Bo]
-        Hiring freeze [Amara, Chen]
-    Systems
-      No local technician
-        Hiring freeze [Chen, Dina]
+```sh
+stet build
+cat > tmp/notes.txt <<'END'
+Late
+Staff
+  Too few officers [Ana, Bo]
+    Hiring freeze [Cy]
+Systems
+  Too few officers [Ana]
+  Rework [Di]
+    Haste
+      Rework
+END
+tmp/main tmp/notes.txt --out tmp/fish.svg
+```
 
-The first line is the problem. Headings follow, with each cause indented under what it explains, to
-any depth. The people who voted for a cause go in brackets after it, with commas between them. Lines
-with the same words are the same cause, so here "Hiring freeze" has one number and three votes. Blank
-lines and lines that start with `//` are ignored.
+The first line of the notes is the problem. Headings follow, with each cause indented under what it
+explains, to any depth. The people who voted for a cause go in brackets after it. Lines with the same
+words are the same cause, so "Too few officers" has one number, and Ana's vote for it counts once.
+
+Open tmp/fish.svg in a web browser to see the picture. Then ask for the report:
+
+```sh
+tmp/main tmp/notes.txt --report --top 1
+```
+
+```text
+Late
+
+Fix first
+1. #2 Hiring freeze [3 backers; drives Staff · Systems]
+
+Other roots
+2. #3 Rework + #4 Haste [circle; 1 backer; drives Systems]
+
+Best supported
+#1 Too few officers [2 votes; from #2]
+```
+
+"Too few officers" has the most votes, but the hiring freeze lies behind it, and so behind the votes
+of three people. For a fuller meeting, try examples/visas.txt in place of tmp/notes.txt.
+
+| Option | What it does |
+|-|-|
+| `--out FILE` | It saves the picture or the report, which is otherwise printed. |
+| `--top N` | It sets how many causes are gold, and how many roots are to fix first. N is 3 unless you give it, and 0 picks none. |
+| `--report` | It gives plain text in place of the picture, even with `--trace`. |
+| `--trace` | It marks the roots to fix first in the picture. |
+
+If no file is named, the notes are read from standard input. The exit code is 1 for a mistake in the
+notes, which is reported with its line. It's 2 for a wrong option, notes that can't be read or a
+refused `--out`, and 3 if the picture or the report can't be written.
+
+## Reading the picture
+
+The problem is the fish's head, the headings are its ribs, and deeper causes are ever smaller bones,
+level and slanted by turns. The ribs go above or below the spine, whichever packs them shorter, and
+their slanted outlines slide together. Each cause is on a card, with its reference number on the left
+and its votes, after a dot, on the right. A key below the fish lists the highlighted causes.
+
+| A card with | Is |
+|-|-|
+| a gold fill | one of the 3 causes with the most votes (or `--top N`), or tied with one |
+| a diamond and a colored border | a root cause, which has no deeper cause anywhere, that's written under several headings |
+| a dashed border | any other cause that's listed more than once |
+
+In the head, the cards and the key, a word of up to 30 characters stays whole, or breaks only after a
+hyphen in it, and its shape grows to hold it. Longer words, and scripts that are written without
+spaces, such as Chinese, Japanese or Thai, may be cut anywhere, with nothing to mark the cut.
+
+## Tracing causes to their roots
+
+People vote mostly for symptoms, and a recurring cause has its own causes written out only once.
+`--report` and `--trace` follow the chains for you.
+
+- A cause **drives** each cause or heading that it's written directly under, in any place, and all
+  that those drive in turn. A heading is never a cause, even with the same words.
+- A **root** is a cause that nothing drives. A vicious circle is one root too, if no other cause
+  drives it.
+- A root's **backers** are the people who voted for it or for any cause that it drives, once each.
+  Its rank is 1 plus the number of roots with more backers. Roots go in order of most backers, then
+  most headings driven, then lowest number.
+- A root is **to fix first** if it has a backer and its rank is within 3 (or `--top N`).
+
+**Backers measure how much of the room's concern a root lies behind. They don't mean that fixing it
+alone is enough,** since what it drives may have other roots too.
+
+The report's numbers are the picture's. "Best supported" has the gold causes, and "from" lists the
+roots that drive each, with a circle by its lowest number. One that's a root, or part of one, says
+"a root".
+
+`--trace` puts the findings in the picture. The key starts with a "Fix first" column, which has each
+such root's numbers, words, rank and backers. Numbers, votes and gold stay as they are.
+
+| With `--trace`, a card with | Is |
+|-|-|
+| a star | a root to fix first, or part of a circle that is one |
+| a diamond and a colored border | a cause that nothing drives and that drives several headings, even if it's written once. The key lists them |
+| a dashed border | any other cause that's listed more than once, in a circle or not |
+
+## The fine points of the notes
+
+Blank lines and lines that start with `//` are ignored.
 
 **List marks.** One mark is ignored at the start of a line, when white space follows it:
 - a bullet, which is any of `- * + • ◦ ▪ ‣ ● ○ ■ –`
@@ -87,24 +177,6 @@ in every one that the minutes cite.
 `#3 window is shut` is cause 3, "window is shut", so write `#50 #3 window is shut` to keep the "#3".
 To number words that start with a dash of their own, give the number a colon, as in `#50: — Rework`.
 
-## Reading the picture
-
-Each cause has its reference number on the left, and its votes, after a dot, on the right. A key
-below the fish lists the highlighted causes.
-
-| A card with | Is |
-|-|-|
-| a gold fill | one of the 3 causes with the most votes (or `--top N`), or tied with one |
-| a diamond and a colored border | a root cause that turns up under several headings |
-| a dashed border | any other cause that's listed more than once |
-
-In the head, the cards and the key, a word of up to 30 characters stays whole, or breaks only after a
-hyphen in it, and its shape grows to hold it. Longer words, and scripts that are written without
-spaces, such as Chinese, Japanese or Thai, may be cut anywhere, with nothing to mark the cut.
-
-The exit code is 1 for a mistake in the notes, which is reported with its line, 2 for a wrong option,
-notes that can't be read or a refused `--out`, and 3 if the picture or the report can't be written.
-
 ## Saving
 
 `--out` refuses, with exit code 2, to replace a file that may be notes. That's any file with an
@@ -119,73 +191,40 @@ really unwanted, delete it** and run the command again. The check has limits:
 - A file that it can't read is left alone, with exit code 3.
 - It can't stop the shell, so `> notes.txt` still destroys the notes.
 
-## Tracing causes to their roots
+## Limits that you may meet
 
-People vote mostly for symptoms, and a recurring cause has its own causes written out only once.
-`--report` and `--trace` follow the chains for you.
+The program gives no warning of any of these.
 
-- A cause **drives** each cause or heading that it's written directly under, in any place, and all
-  that those drive in turn. A heading is never a cause, even with the same words.
-- A **root** is a cause that nothing drives. A vicious circle is one root too, if no other cause
-  drives it.
-- A root's **backers** are the people who voted for it or for any cause that it drives, once each.
-  Its rank is 1 plus the number of roots with more backers. Roots go in order of most backers, then
-  most headings driven, then lowest number.
-- A root is **to fix first** if it has a backer and its rank is within 3 (or `--top N`).
-
-**Backers measure how much of the room's concern a root lies behind. They don't mean that fixing it
-alone is enough,** since what it drives may have other roots too.
-
-`--report` gives plain text in place of the picture, even with `--trace`. For these notes:
-
-    Late
-    Staff
-      Too few officers [Ana, Bo]
-        Hiring freeze [Cy]
-    Systems
-      Too few officers [Ana]
-      Rework [Di]
-        Haste
-          Rework
-
-`--report --top 1` prints:
-
-    Late
-
-    Fix first
-    1. #2 Hiring freeze [3 backers; drives Staff · Systems]
-
-    Other roots
-    2. #3 Rework + #4 Haste [circle; 1 backer; drives Systems]
-
-    Best supported
-    #1 Too few officers [2 votes; from #2]
-
-The numbers are the picture's. "Best supported" has the gold causes, and "from" lists the roots that
-drive each, with a circle by its lowest number. One that's a root, or part of one, says "a root".
-
-`--trace` puts the findings in the picture. The key starts with a "Fix first" column, which has each
-such root's numbers, words, rank and backers. Numbers, votes and gold stay as they are.
-
-| With `--trace`, a card with | Is |
-|-|-|
-| a star | a root to fix first, or part of a circle that is one |
-| a diamond and a colored border | a cause that nothing drives and that drives several headings, even if it's written once. The key lists them |
-| a dashed border | any other cause that's listed more than once, in a circle or not |
+- **Any square bracket at the end of a line holds voters.** `Wrong form [DS-160]` has one vote, and
+  its card loses the form's name. `[none]`, `[votes: 5]`, `[Ana +2]` and `[Ana/Bo]` are each one
+  person, and `[Smith, J.]` is two. Names in `( )`, `［ ］` or `【 】` are just part of the words.
+- **Tabs don't part voters,** so names that are pasted from a row of a spreadsheet are one vote.
+- **Two keyboards can split a person or a cause.** The Arabic and the Persian yeh differ, and so do
+  `'` and the Hebrew geresh, and `ＶＩＳＡ` and `VISA`. The character that stands for a pasted picture,
+  U+FFFC, also tells two wordings apart.
+- **Some of Word's bullets stay in the words,** and so can split a cause. These include `·`, `o` and
+  U+F0B7. The other way around, "1. Stock" and "2. Stock", two floors in German, are one cause.
+- **Indentation always makes a link.** If a long line is wrapped and indented, its second half becomes
+  a deeper cause. Right-aligned labels, such as `viii.`, `ix.` and `x.`, turn a list into a chain. If a
+  cause is commented out, its own causes go under the cause above it.
+- **Markdown headings aren't understood.** An underline of `-----` becomes a heading itself, and so
+  does each bullet under `## Staff` that isn't indented.
+- **A comment has to be a whole line.** `- // Hiring freeze [Ana]` is a cause with a vote, and
+  `Hiring freeze // since May` is a different cause from "Hiring freeze".
+- **Some viewers draw votes over a cause's words.** librsvg 2.54, which many Linux programs use,
+  doesn't fit a line to its given width, as Chromium does, so Russian capitals can overrun.
+- **An Arabic circle can seem to have its numbers swapped in the report,** on a page that runs from
+  the left. The text is right, but the report adds no marks for direction.
+- **Time grows with the square of the size.** 10,000 causes take about a second, and 50,000 about 16.
+  500 headings take under a second, and 4,000 nearly a minute. With 10,000 causes in long chains,
+  circles and layers, `--report` took about 2 seconds at most, and `--trace` added about as much to the
+  picture. It can add more if thousands of roots each drive their own list of hundreds of headings.
 
 ## What's proved
 
-The proofs cover the steps between reading the lines and writing the result. These gaps apply to
-every rule below:
-
-- **Reading a line is only tested.** That includes its number, its voters, whether two wordings name
-  the same cause or person, and which notes are refused.
-- **Writing the result is only tested.** That includes all of the report and the key, and that the
-  picture puts each bone and card where the layout says. The layout is the plan of the bones and
-  cards, before they're slanted, without the head or the key.
-- It isn't proved that the program always finishes without crashing.
-
-The rules:
+`stet prove` shows that these rules hold for all notes. They cover the steps between reading the lines
+and writing the result. "The layout" here is the plan of the bones and cards, before they're slanted,
+without the head or the key.
 
 - **The notes become a tree.** Each heading or cause goes under the nearest line above it that's
   indented less, or else under the problem. Lines that repeat under the same parent make one bone, with
@@ -215,46 +254,57 @@ The rules:
   causes to their roots" above. No root is passed over for one with the same backers or fewer.
 - **Stars and diamonds.** With `--trace`, a cause earns a star exactly when it's a root to fix first,
   or part of one. It earns a diamond exactly when it's a root that isn't a circle and drives two or
-  more headings. Telling which roots are circles is only tested, and so is that the picture gets the
-  roots for the same notes and the same `--top`.
+  more headings. The roots are those for the same notes and the same `--top` as the picture.
 - **Each card is its own.** The card that's sent to be drawn on a bone is made from that bone's words,
   and has its cause's number, votes and kinds of highlight.
 - **Checks come first.** No picture or report is saved or printed until the notes have been accepted
-  and `--out` has passed its check. Which files that check refuses is only tested.
+  and `--out` has passed its check.
 
 ## What's only tested
 
-- Reading a single line, which includes dropping its list mark, reading its number, parting its
-  voters, deciding when two lines name the same cause or person, and which notes are accepted or
-  refused. Generated notes mean the same with any list marks, final full stops, quotes, dashes,
-  separators, signs after their numbers and gaps around punctuation.
-- That writing numbers changes no cause's votes or gold, and no root's backers, headings or rank.
-- Wrapping words, sizing cards, slanting the layout and writing the SVG. Tests read pictures of
-  short and long meetings back, and measure them:
-  - Only the right strokes touch, and each bone is drawn once, in order, level or slanted by turns,
-    and thinner than the one it explains.
+`stet test --scripts` tries the rest, on written cases and on generated meetings. The rules above
+rest on the first two of these.
+
+- **Reading a line is only tested.** That covers its list mark, its number and its voters, whether two
+  wordings name the same cause or person, and which notes are refused. Generated notes mean the same
+  with any list marks, final full stops, quotes, dashes, separators, signs after their numbers and gaps
+  around punctuation.
+- **Writing the result is only tested.** That covers the report, the key, wrapping words, sizing cards,
+  slanting the layout and drawing each bone and card where it says. The tests compare the report with
+  a plain model. They read pictures back, with and without `--trace` and written numbers, and check
+  these things:
+  - Only the right strokes touch, and each bone is drawn once, level or slanted by turns. Without
+    `--trace`, they also check that it's in order, and thinner than the one it explains.
   - Words stay inside their card, the head or the key, stand out from it, and have nothing over them.
     Those that run from the right are marked so on every line.
+  - A star is inside its card, and clear of the card's words, number and votes.
   - A word of up to 30 characters is broken only after a hyphen.
-  - The head touches only the spine, the key touches no part of the fish, and all is on the page.
-  - Each card's words, number, votes and highlights match a plain model, and so do the key's words.
-    That includes meetings with written numbers, and the order of the key's rows.
+  - The key touches no part of the fish, and all is on the page. The head touches only the spine.
+  - Each card's words, number, votes and highlights match a plain model, and so do the key's rows.
   - A shared root has the same color on each of its cards and in the key.
-- Tracing, against a plain model on generated meetings:
-  - Which roots are circles, all of the report's words, including its "from" lists, and that
-    `--trace` draws the findings for the same notes and the same `--top`.
-  - Traced pictures get the checks above on touching, on words and on the key. A star is inside its
-    card, and clear of its words, number and votes.
-  - Writing a cause's own causes out again changes no root's backers, headings or rank.
-- That with up to ten ribs, no other choice of sides packs them shorter, measured before they're
-  slanted and without the tail. With more, it's a good choice but may not be the best.
-- The options, the exit codes, and that a mistake costs neither the notes nor an earlier picture.
-- That `--out` spares notes with a cause whatever is read, and replaces any picture or report.
-- Size. Time grows with the square of the number of causes: 10,000 take about a second, and 50,000
-  about 16. Headings cost more: 500 take under a second, and 4,000 nearly a minute. With 10,000
-  causes in long chains, circles and layers, `--report` took about 2 seconds at most, and `--trace`
-  added about as much to the picture. It can add more if thousands of roots each drive their own list
-  of hundreds of headings, which the key has to spell out.
+- Which roots are circles is checked against a plain model.
+- Writing numbers changes no cause's votes or gold. Neither that nor writing a cause's own causes out
+  again changes a root's backers, headings or rank.
+- With up to ten ribs, no other choice of sides packs them shorter, measured before they're slanted
+  and without the tail. With more, it's a good choice but may not be the best.
+- The options and the exit codes work as described. `--out` spares notes with a cause whatever is
+  read, and replaces any picture or report.
+- The program finishes without crashing, on notes of up to 10,000 causes.
 
 The tests take each line of text to be as wide as the SVG says. That a viewer draws it so and in
 the marked direction, and that the whole looks like a fish, were checked by eye in Chromium.
+
+## Finding your way in the code
+
+Each module in src/ starts by saying what it does, and its tests are beside it in a .tests file.
+
+| To | The modules are |
+|-|-|
+| run the command | `main`, and `saving`, which guards `--out` |
+| read the notes | `notation` and `voter_list` for a line, `matching` for wordings, `outline` for the tree, and `mistakes` |
+| count and trace | `causes`, `numbering`, `ranking`, `chains` and `tracing` |
+| place the bones | `layout`, `packing` and `ribs` |
+| write the result | `report`, and `picture` with `anatomy`, `cards`, `marks`, `key`, `lettering`, `direction` and `canvas` |
+
+The tests share `samples` and `styles`, which generate notes, `reading` and `viewer`, which sum up
+what was read and drawn, and `model`, which works out the right answers apart from the program.
