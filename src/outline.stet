@@ -219,6 +219,8 @@ fn Reader.read(edit self, bytes: [u8]) {
     if not line.voters.is_empty() { fail Mistake.misplaced_votes }
 
     problem = line.as_title()
+
+    // The claims read the first line as a title too. Unfolding spares the prover a long search.
     prove wording_in(line, 0) == problem by { unfold wording_in(line, 0) }
     @entries.push(Entry { text: problem.text, key: problem.key, depth: 0, heading: 0 })
     return
