@@ -220,8 +220,8 @@ fn Reader.read(edit self, bytes: [u8]) {
 
     problem = line.as_title()
 
-    // The claims read the first line as a title too. Unfolding spares the prover a long search.
-    prove wording_in(line, 0) == problem by { unfold wording_in(line, 0) }
+    // The claims read the first line as a title too.
+    prove wording_in(line, 0) == problem
     @entries.push(Entry { text: problem.text, key: problem.key, depth: 0, heading: 0 })
     return
   }
